@@ -1,6 +1,6 @@
 // The parts that are sold today, and the old numbers that they replaced.
 import graph
-import ./amounts { Price, Quantity }
+import ./amounts { Price, Quantity, TooLarge }
 
 pub type PartNumber = Text where not it.is_blank(), "can't be blank"
 
@@ -100,4 +100,159 @@ fn measure_chains(replacements: Map<PartNumber, Kit>) -> Map<PartNumber, Size> {
   }
 
   depths
+}
+
+// One step along a chain. The quantities in `by` are for all of the units that were replaced.
+pub data Substitution { replaced: Item, by: List<Item> }
+
+pub data Resolution {
+  items: List<Item>,  // Each current part is here once, in order of part number.
+  // Each old number is here once, before those that it leads to.
+  substitutions: List<Substitution>,
+}
+
+// How many of the current part `target` one unit of `number` comes to: the quantities along each
+// chain are multiplied, and the chains are added up.
+pub spec fn Catalog.units_of(self, number: PartNumber, target: PartNumber) -> Int {
+  decreases (depth(@depths, number), 1, 0)
+
+  kit = @replacements.get(number) else return if number == target { 1 } else { 0 }
+  @units_in_first(number, kit.size, target)
+}
+
+// The same, for just the first `count` items of an old number's kit.
+spec fn Catalog.units_in_first(self, number: PartNumber, count: Int, target: PartNumber) -> Int {
+  require @replacements.has(number), 0 <= count <= @replacements[number].size
+  decreases (depth(@depths, number), 0, count)
+
+  if count == 0 { return 0 }
+  item = @replacements[number][count - 1]
+  @units_in_first(number, count - 1, target) + item.quantity * @units_of(item.part, target)
+}
+
+proof fn kit_adds_up(catalog: Catalog, number: PartNumber, count: Int, target: PartNumber) {
+  require catalog.replacements.has(number), 0 <= count <= catalog.replacements[number].size
+  claim catalog.units_in_first(number, count, target)
+    == catalog.units_in(catalog.replacements[number][..count], target)
+
+  if count > 0 { kit_adds_up(catalog, number, count - 1, target) }
+}
+
+pub spec fn Catalog.units_in(self, items: [Item], target: PartNumber) -> Int {
+  items.sum(item => item.quantity * @units_of(item.part, target))
+}
+
+pub spec fn quantity_of(items: [Item], target: PartNumber) -> Int {
+  items.sum(item => if item.part == target { item.quantity } else { 0 })
+}
+
+// Follows the replacements of what was asked for, down to current parts.
+pub fn Catalog.resolve(self, asked: Item) -> Resolution {
+  claim if succeeds {
+    every item in result.items { @parts.has(item.part) }
+  }
+
+  claim if succeeds {
+    every target: PartNumber {
+      quantity_of(result.items, target) == asked.quantity * @units_of(asked.part, target)
+    }
+  }
+
+  var items = List<Item>(), substitutions = List<Substitution>()
+
+  // The deepest number comes out first, so all of the chains that meet at a number have reached it
+  // before it's followed. Following each chain separately could take exponential time.
+  var pending = Heap<Pending>()
+  @add_pending(edit pending, [asked])
+  while not pending.is_empty() {
+    invariant every item in items { @parts.has(item.part) }
+    invariant every target: PartNumber {
+      quantity_of(items, target) + @units_pending(pending.items(), target)
+        == asked.quantity * @units_of(asked.part, target)
+    }
+
+    item = @take_deepest(edit pending)
+    if @replacements.get(item.part) is some(kit) {
+      prove every target: PartNumber { @units_of(item.part, target) == @units_in(kit, target) } by {
+        kit_adds_up(self, item.part, kit.size, target)
+      }
+
+      by = @scale(kit, item.quantity)
+      @add_pending(edit pending, by)
+      substitutions.push(Substitution { replaced: item, by })
+    } else if @parts.has(item.part) {
+      items.push(item)
+    } else {
+      fail Problem.unknown_part(item.part)
+    }
+  }
+
+  Resolution { items, substitutions }
+}
+
+type Pending { item: Item, depth: Size }
+
+fn is_deeper(a: Pending, b: Pending) -> Bool {
+  a.depth > b.depth or (a.depth == b.depth and a.item.part < b.item.part)
+}
+
+spec fn Catalog.units_pending(self, pending: [Pending], target: PartNumber) -> Int {
+  pending.sum(entry => entry.item.quantity * @units_of(entry.item.part, target))
+}
+
+fn Catalog.add_pending(self, edit pending: Heap<Pending>, items: [Item]) {
+  claim every target: PartNumber {
+    @units_pending(pending.items(), target)
+      == @units_pending((old pending).items(), target) + @units_in(items, target)
+  }
+
+  for at, item in items {
+    invariant every target: PartNumber {
+      @units_pending(pending.items(), target)
+        == @units_pending((old pending).items(), target) + @units_in(items[..at], target)
+    }
+
+    pending.push(Pending { item, depth: depth(@depths, item.part) }, is_deeper)
+  }
+}
+
+// Removes every entry for the deepest number, and adds them up.
+fn Catalog.take_deepest(self, edit pending: Heap<Pending>) -> Item {
+  require not pending.is_empty()
+  claim if succeeds {
+    every target: PartNumber {
+      @units_pending(pending.items(), target) + result.quantity * @units_of(result.part, target)
+        == @units_pending((old pending).items(), target)
+    }
+  }
+
+  var merged = (pending.pop(is_deeper) else never).item
+  while pending.peek() is some(next) and next.item.part == merged.part {
+    invariant every target: PartNumber {
+      @units_pending(pending.items(), target) + merged.quantity * @units_of(merged.part, target)
+        == @units_pending((old pending).items(), target)
+    }
+
+    merged.quantity = merged.quantity.checked_add(next.item.quantity) else fail TooLarge {}
+    pending.pop(is_deeper)
+  }
+
+  merged
+}
+
+fn Catalog.scale(self, kit: [Item], times: Quantity) -> List<Item> {
+  claim if succeeds {
+    every target: PartNumber { @units_in(result, target) == times * @units_in(kit, target) }
+  }
+
+  var scaled = List<Item>()
+  for at, item in kit {
+    invariant every target: PartNumber {
+      @units_in(scaled, target) == times * @units_in(kit[..at], target)
+    }
+
+    scaled.push(Item { ..item, quantity: item.quantity.checked_mul(times) else fail TooLarge {} })
+  }
+
+  scaled
 }
