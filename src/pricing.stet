@@ -1,0 +1,63 @@
+// What one unit of a part sells for. Core charges aren't part of that price.
+import ./amounts { Percent, Price, TooLarge, share_in_cents }
+import ./catalog { Part }
+
+// A band reaches up to where the next one starts, and its markup applies to the whole cost.
+pub data Band { from_cost: Price, markup: Percent }
+
+pub type Bands = List<Band>
+  where it.any(band => band.from_cost == 0), "needs a band from a cost of 0",
+    Set.of(it.map(band => band.from_cost)).size == it.size, "has two bands from the same cost"
+
+// A margin is profit as a share of the selling price, whereas a markup is a share of the cost.
+pub type Margin = Percent where it < 100, "must be below 100"
+
+pub data Policy {
+  bands: Bands,
+  margin_floor: Margin = 0,
+  category_floors: Map<Text, Margin> = Map(),  // These take the place of margin_floor.
+}
+
+fn Policy.band_for(self, cost: Price) -> Band {
+  claim @bands.has(result) and result.from_cost <= cost
+  claim every band in @bands { not result.from_cost < band.from_cost <= cost }
+
+  @bands.filter(band => band.from_cost <= cost).max_by(band => band.from_cost)
+    else panic("a band starts at 0")
+}
+
+pub fn Policy.margin_for(self, part: Part) -> Margin {
+  @category_floors.get(part.category else return @margin_floor) else @margin_floor
+}
+
+pub spec fn keeps_margin(cents: Int, cost: Price, margin: Margin) -> Bool {
+  (cents - cost.units) * 100_000 >= cents * margin.units
+}
+
+// The lowest price that keeps the part's margin.
+fn Policy.floor_price(self, part: Part) -> Price {
+  claim if succeeds {
+    every cents: Int {
+      keeps_margin(cents, part.cost, @margin_for(part)) == (cents >= result.units)
+    }
+  }
+
+  whole: Percent = 100
+  part.cost.mul_div_decimal(whole, whole - @margin_for(part), :up) else fail TooLarge {}
+}
+
+fn mark_up(cost: Price, markup: Percent) -> Price {
+  claim if succeeds {
+    result.units == cost.units + share_in_cents(cost.units, markup)
+  }
+
+  amounts.add(cost, amounts.percent_of(cost, markup))
+}
+
+// The floor applies here too. Otherwise it could lift a trade price above retail.
+pub fn Policy.retail_price(self, part: Part) -> Price {
+  claim if succeeds { keeps_margin(result.units, part.cost, @margin_for(part)) }
+  claim if succeeds { result >= part.cost }
+
+  max(mark_up(part.cost, @band_for(part.cost).markup), @floor_price(part))
+}
