@@ -61,3 +61,48 @@ pub fn Policy.retail_price(self, part: Part) -> Price {
 
   max(mark_up(part.cost, @band_for(part.cost).markup), @floor_price(part))
 }
+
+pub type Discount = Percent where it <= 100, "can't be above 100"
+pub type Terms = off_retail(Discount) | cost_plus(Percent)
+
+pub data Agreement {
+  terms: Terms,
+  category_terms: Map<Text, Terms> = Map(),  // These take the place of terms.
+}
+
+fn Agreement.terms_for(self, part: Part) -> Terms {
+  @category_terms.get(part.category else return @terms) else @terms
+}
+
+// What decided a price, so that the counter can explain one that isn't the agreed one.
+pub type Basis = retail | agreement | margin_floor | retail_cap
+
+pub data UnitPrice { charged: Price, retail: Price, basis: Basis }
+
+// A retail customer has no agreement.
+pub fn Policy.unit_price(self, part: Part, agreement: read Agreement?) -> UnitPrice {
+  claim if succeeds { result.retail == @retail_price(part) }
+  claim if succeeds and agreement is none { result.charged == result.retail }
+  claim if succeeds { part.cost <= result.charged <= result.retail }
+  claim if succeeds {
+    keeps_margin(result.charged.units, part.cost, @margin_for(part))
+  }
+
+  retail = @retail_price(part)
+  trade = agreement else return UnitPrice { charged: retail, retail, basis: :retail }
+  agreed: Price = match trade.terms_for(part) {
+    :off_retail(discount) => retail - amounts.percent_of(retail, discount)
+    :cost_plus(markup) => mark_up(part.cost, markup)
+  }
+
+  floor = @floor_price(part)
+  if agreed < floor {
+    return UnitPrice { charged: floor, retail, basis: :margin_floor }
+  }
+
+  if agreed > retail {
+    return UnitPrice { charged: retail, retail, basis: :retail_cap }
+  }
+
+  UnitPrice { charged: agreed, retail, basis: :agreement }
+}

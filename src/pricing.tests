@@ -42,3 +42,53 @@ test "bands have to give each cost exactly one markup" {
   expect Bands.of([Band { from_cost: 0.01, markup: 50 }]) is none
   expect Bands.of([from_zero, Band { from_cost: 0, markup: 60 }]) is none
 }
+
+// A part that costs 100 has a retail price of 140, and a general floor of 125.
+fn charged(agreement: Agreement?, category: Text? = none) -> (Price, Basis) {
+  price = policy.unit_price(costing(100, category), agreement)
+  (price.charged, price.basis)
+}
+
+test "a customer with no agreement pays retail" { expect charged(none) == (140, :retail) }
+
+test "an agreement takes a share off retail, or adds one to the cost" {
+  expect charged(Agreement { terms: :off_retail(10) }) == (126, :agreement)
+  expect charged(Agreement { terms: :cost_plus(30) }) == (130, :agreement)
+}
+
+test "an agreed price is lifted to the floor" {
+  expect charged(Agreement { terms: :cost_plus(25) }) == (125, :agreement)
+  expect charged(Agreement { terms: :cost_plus(24.99) }) == (125, :margin_floor)
+  expect charged(Agreement { terms: :off_retail(100) }, "oil") == (100, :margin_floor)
+}
+
+test "an agreed price is capped at retail" {
+  expect charged(Agreement { terms: :cost_plus(40) }) == (140, :agreement)
+  expect charged(Agreement { terms: :cost_plus(40.01) }) == (140, :retail_cap)
+}
+
+test "where the floor sets the retail price, the trade pays the same" {
+  expect policy.unit_price(costing(100, "glass"), Agreement { terms: :off_retail(10) })
+    == UnitPrice { charged: 200, retail: 200, basis: :margin_floor }
+}
+
+test "a category's terms take the place of the general ones, even if they're worse" {
+  agreement = Agreement {
+    terms: :off_retail(10),
+    category_terms: Map.of_pairs([("oil", :cost_plus(35))]),
+  }
+
+  expect charged(agreement, "oil") == (135, :agreement)
+  expect charged(agreement, "brakes") == (126, :agreement)
+}
+
+test "a core charge makes no difference to the price" (
+  cents: u32,
+  core_charge: Price,
+  discount: Discount,
+) {
+  part = costing(amounts.Money.units(cents))
+  agreement = Agreement { terms: each(:off_retail(discount), :cost_plus(discount)) }
+  expect policy.unit_price(Part { ..part, core_charge }, agreement)
+    == policy.unit_price(part, agreement)
+}
