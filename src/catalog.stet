@@ -102,6 +102,14 @@ fn measure_chains(replacements: Map<PartNumber, Kit>) -> Map<PartNumber, Size> {
   depths
 }
 
+// A number and all that come after it on its chains, whether or not they're still current.
+pub fn Catalog.numbers_from(self, start: PartNumber) -> Set<PartNumber> {
+  graph.reachable([start], number => {
+    kit = @replacements.get(number) else return []
+    kit.map(item => item.part)
+  })
+}
+
 // One step along a chain. The quantities in `by` are for all of the units that were replaced.
 pub data Substitution { replaced: Item, by: List<Item> }
 

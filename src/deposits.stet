@@ -1,0 +1,155 @@
+// Core charges, and the returned cores that cancel them.
+import ./amounts { Price, Quantity }
+import ./catalog { Catalog, Item, PartNumber, quantity_of }
+import ./matching { Pairing }
+
+// The core charges on some units of a part. `amount` is for each unit.
+pub data Deposit { part: PartNumber, quantity: Quantity = 1, amount: Price }
+
+// As many cores of this number were accepted as the deposit has units.
+pub data Credit { core: PartNumber, cancels: Deposit }
+
+pub data Settlement {
+  credits: List<Credit>,
+  uncredited_cores: List<Item>,
+  open_deposits: List<Deposit>,
+}
+
+pub fn Deposit.value(self) -> Price { amounts.multiply(@amount, @quantity) }
+
+spec fn Deposit.is_for(self, part: PartNumber, amount: Price) -> Bool {
+  @part == part and @amount == amount
+}
+
+// Each core that was handed in cancels exactly one deposit, or is listed as uncredited.
+pub spec fn Settlement.accounts_for_cores(self, cores: [Item]) -> Bool {
+  every number: PartNumber {
+    cores_credited(@credits, number) + quantity_of(@uncredited_cores, number)
+      == quantity_of(cores, number)
+  }
+}
+
+// Each deposit is refunded once, or stays open. Either way, it keeps its amount.
+pub spec fn Settlement.accounts_for_deposits(self, deposits: [Deposit]) -> Bool {
+  every part: PartNumber {
+    every amount: Price {
+      units_refunded(@credits, part, amount) + units_held(@open_deposits, part, amount)
+        == units_held(deposits, part, amount)
+    }
+  }
+}
+
+pub spec fn cores_credited(credits: [Credit], number: PartNumber) -> Int {
+  credits.sum(credit => if credit.core == number { credit.cancels.quantity } else { 0 })
+}
+
+pub spec fn units_refunded(credits: [Credit], part: PartNumber, amount: Price) -> Int {
+  credits.sum(credit => if credit.cancels.is_for(part, amount) {
+    credit.cancels.quantity
+  } else {
+    0
+  })
+}
+
+pub spec fn units_held(deposits: [Deposit], part: PartNumber, amount: Price) -> Int {
+  deposits.sum(deposit => if deposit.is_for(part, amount) { deposit.quantity } else { 0 })
+}
+
+// Cancels the deposits that refund the most for these cores.
+pub fn settle(catalog: Catalog, deposits: [Deposit], cores: [Item]) -> Settlement {
+  claim if succeeds { result.accounts_for_cores(cores) }
+  claim if succeeds { result.accounts_for_deposits(deposits) }
+
+  largest_first = deposits.sorted_by(deposit => -deposit.amount.units)
+  apply(choose_pairings(catalog, largest_first, cores), largest_first, cores)
+}
+
+// A core fits a deposit on its own number, or on any number that replaced it.
+fn choose_pairings(catalog: Catalog, deposits: [Deposit], cores: [Item]) -> List<Pairing> {
+  var positions = Map<PartNumber, List<Size>>()
+  for at, deposit in deposits { positions.get_or_insert(deposit.part, []).push(at) }
+
+  candidates = cores.map(core => matching.Cores {
+    quantity: core.quantity,
+    fits: catalog.numbers_from(core.part).keys().flat_map(number => positions.get(number) else []),
+  })
+
+  matching.pair_off(candidates, deposits.map(deposit => deposit.quantity))
+}
+
+// How much of an entry hasn't been paired off yet.
+type Left<T> { entry: T, count: Count }
+type Count = Int where it >= 0
+
+fn apply(pairings: [Pairing], deposits: [Deposit], cores: [Item]) -> Settlement {
+  claim result.accounts_for_cores(cores)
+  claim result.accounts_for_deposits(deposits)
+
+  var credits = List<Credit>()
+  var cores_left = cores.map(core => Left { entry: core, count: core.quantity })
+  var deposits_left = deposits.map(deposit => Left { entry: deposit, count: deposit.quantity })
+  for pairing in pairings {
+    invariant every number: PartNumber {
+      cores_credited(credits, number) + cores_in(cores_left, number) == quantity_of(cores, number)
+    }
+
+    invariant every part: PartNumber {
+      every amount: Price {
+        units_refunded(credits, part, amount) + units_in(deposits_left, part, amount)
+          == units_held(deposits, part, amount)
+      }
+    }
+
+    edit core = cores_left[pairing.core]
+    edit deposit = deposits_left[pairing.deposit]
+    core.count = Count.of(core.count - pairing.quantity) else panic("a core is paired only once")
+    deposit.count =
+      Count.of(deposit.count - pairing.quantity) else panic("a deposit is paired only once")
+    credits.push(Credit {
+      core: core.entry.part,
+      cancels: Deposit { ..deposit.entry, quantity: pairing.quantity },
+    })
+  }
+
+  Settlement {
+    credits,
+    uncredited_cores: remaining_cores(cores_left),
+    open_deposits: remaining_deposits(deposits_left),
+  }
+}
+
+spec fn cores_in(cores: [Left<Item>], number: PartNumber) -> Int {
+  cores.sum(left => if left.entry.part == number { left.count } else { 0 })
+}
+
+spec fn units_in(deposits: [Left<Deposit>], part: PartNumber, amount: Price) -> Int {
+  deposits.sum(left => if left.entry.is_for(part, amount) { left.count } else { 0 })
+}
+
+fn remaining_cores(cores: [Left<Item>]) -> List<Item> {
+  claim every number: PartNumber { quantity_of(result, number) == cores_in(cores, number) }
+
+  var remaining = List<Item>()
+  for left in cores {
+    if left.count > 0 { remaining.push(Item { ..left.entry, quantity: left.count }) }
+  }
+
+  remaining
+}
+
+fn remaining_deposits(deposits: [Left<Deposit>]) -> List<Deposit> {
+  claim every part: PartNumber {
+    every amount: Price {
+      units_held(result, part, amount) == units_in(deposits, part, amount)
+    }
+  }
+
+  var remaining = List<Deposit>()
+  for left in deposits {
+    if left.count > 0 {
+      remaining.push(Deposit { ..left.entry, quantity: left.count })
+    }
+  }
+
+  remaining
+}

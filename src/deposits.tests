@@ -1,0 +1,64 @@
+import ./catalog { Part }
+
+fn core(part: PartNumber, quantity: Quantity = 1) -> Item { Item { part, quantity } }
+
+fn deposit(part: PartNumber, amount: Price, quantity: Quantity = 1) -> Deposit {
+  Deposit { part, quantity, amount }
+}
+
+fn credit(number: PartNumber, cancels: Deposit) -> Credit { Credit { core: number, cancels } }
+
+// OLDER was replaced by OLD, and OLD by a kit of one A and two B.
+fn settled(deposits: [Deposit], cores: [Item]) -> Settlement {
+  part = Part { description: "Part", cost: 1 }
+  catalog = Catalog(
+    Map.of_pairs([("A", part), ("B", part)]),
+    Map.of_pairs([("OLDER", [core("OLD")]), ("OLD", [core("A"), core("B", 2)])]),
+  )
+  settle(catalog, deposits, cores)
+}
+
+test "deposits that no core cancels stay open" {
+  expect settled([deposit("A", 50, 3)], [core("A")]) == Settlement {
+    credits: [credit("A", deposit("A", 50))],
+    uncredited_cores: [],
+    open_deposits: [deposit("A", 50, 2)],
+  }
+}
+
+test "a spare core, another part's core and an unknown one earn nothing" {
+  expect settled([deposit("A", 50)], [core("B"), core("A", 3), core("JUNK")]) == Settlement {
+    credits: [credit("A", deposit("A", 50))],
+    uncredited_cores: [core("B"), core("A", 2), core("JUNK")],
+    open_deposits: [],
+  }
+}
+
+test "an old unit cancels only the largest of its kit's deposits" {
+  expect settled([deposit("B", 20, 2), deposit("A", 50)], [core("OLDER")]) == Settlement {
+    credits: [credit("OLDER", deposit("A", 50))],
+    uncredited_cores: [],
+    open_deposits: [deposit("B", 20, 2)],
+  }
+}
+
+test "the order of the cores doesn't change the refund" {
+  cores = each([core("OLD"), core("A")], [core("A"), core("OLD")])
+  settlement = settled([deposit("A", 50), deposit("B", 20)], cores)
+  expect settlement.credits.sorted_by(given => given.core[..])
+    == [credit("A", deposit("A", 50)), credit("OLD", deposit("B", 20))]
+}
+
+test "a deposit is refunded after its part was replaced or dropped from the catalog" {
+  expect settled([deposit("OLD", 45), deposit("GONE", 9)], [core("OLDER"), core("GONE")]).credits
+    == [credit("OLDER", deposit("OLD", 45)), credit("GONE", deposit("GONE", 9))]
+}
+
+test "one part of a kit doesn't cancel the deposit on the unit that the kit replaced" {
+  expect settled([deposit("OLD", 45)], [core("B")]).credits.is_empty()
+}
+
+test "of two equal deposits, the earlier is canceled" {
+  expect settled([deposit("B", 20), deposit("A", 20)], [core("OLD")]).open_deposits
+    == [deposit("A", 20)]
+}
