@@ -155,14 +155,14 @@ pub spec fn quantity_of(items: [Item], target: PartNumber) -> Int {
 }
 
 // Follows the replacements of what was asked for, down to current parts.
-pub fn Catalog.resolve(self, asked: Item) -> Resolution {
+pub fn Catalog.resolve(self, asked: [Item]) -> Resolution {
   claim if succeeds {
     every item in result.items { @parts.has(item.part) }
   }
 
   claim if succeeds {
     every target: PartNumber {
-      quantity_of(result.items, target) == asked.quantity * @units_of(asked.part, target)
+      quantity_of(result.items, target) == @units_in(asked, target)
     }
   }
 
@@ -171,12 +171,12 @@ pub fn Catalog.resolve(self, asked: Item) -> Resolution {
   // The deepest number comes out first, so all of the chains that meet at a number have reached it
   // before it's followed. Following each chain separately could take exponential time.
   var pending = Heap<Pending>()
-  @add_pending(edit pending, [asked])
+  @add_pending(edit pending, asked)
   while not pending.is_empty() {
     invariant every item in items { @parts.has(item.part) }
     invariant every target: PartNumber {
       quantity_of(items, target) + @units_pending(pending.items(), target)
-        == asked.quantity * @units_of(asked.part, target)
+        == @units_in(asked, target)
     }
 
     item = @take_deepest(edit pending)

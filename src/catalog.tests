@@ -36,12 +36,12 @@ test "a number can't be both current and replaced" {
 }
 
 test "a current part is supplied as it is" {
-  expect catalog_with([]).resolve(item("A", 3))
+  expect catalog_with([]).resolve([item("A", 3)])
     == Resolution { items: [item("A", 3)], substitutions: [] }
 }
 
 test "an unknown number is refused" {
-  expect catalog_with([]).resolve(item("a")) fails Problem.unknown_part("a")
+  expect catalog_with([]).resolve([item("a")]) fails Problem.unknown_part("a")
 }
 
 test "quantities multiply along a chain, and add up where chains meet" {
@@ -50,7 +50,7 @@ test "quantities multiply along a chain, and add up where chains meet" {
     ("Y", [item("Z", 3)]),
     ("Z", [item("B", 5), item("A")]),
   ])
-  expect catalog.resolve(item("X", 2)) == Resolution {
+  expect catalog.resolve([item("X", 2)]) == Resolution {
     items: [item("A", 14), item("B", 72)],
     substitutions: [
       Substitution { replaced: item("X", 2), by: [item("Z", 2), item("Y", 4), item("B", 2)] },
@@ -60,9 +60,17 @@ test "quantities multiply along a chain, and add up where chains meet" {
   }
 }
 
+test "a part that's asked for in several ways is listed once" {
+  catalog = catalog_with([("X", [item("B", 2)])])
+  expect catalog.resolve([item("B"), item("X"), item("A"), item("X")]) == Resolution {
+    items: [item("A"), item("B", 5)],
+    substitutions: [Substitution { replaced: item("X", 2), by: [item("B", 4)] }],
+  }
+}
+
 test "a quantity that doesn't fit is refused" {
   catalog = catalog_with([("X", [item("A", 2)]), ("Y", [item("A"), item("A")])])
-  expect catalog.resolve(item(each("X", "Y"), 1 << 62)) fails TooLarge {}
+  expect catalog.resolve([item(each("X", "Y"), 1 << 62)]) fails TooLarge {}
 }
 
 test "a number that 2^60 chains lead to is followed once" {
@@ -73,7 +81,7 @@ test "a number that 2^60 chains lead to is followed once" {
     replacements.push(("R{level}", [item("N{level + 1}")]))
   }
 
-  resolution = catalog_with(replacements).resolve(item("N0"))
+  resolution = catalog_with(replacements).resolve([item("N0")])
   expect resolution.items == [item("A", 1 << 60)] and resolution.substitutions.size == 181
 }
 
@@ -123,6 +131,6 @@ test "refusals and quantities match a model that walks every chain" (
       if total > 0 { expected.push(item(part, total)) }
     }
 
-    expect catalog.resolve(item(number, quantity)).items == expected
+    expect catalog.resolve([item(number, quantity)]).items == expected
   }
 }
