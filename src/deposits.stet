@@ -17,6 +17,18 @@ pub data Settlement {
 
 pub fn Deposit.value(self) -> Price { amounts.multiply(@amount, @quantity) }
 
+pub fn total_value(deposits: [Deposit]) -> Price {
+  claim if succeeds { result.units == value_in_cents(deposits) }
+
+  var total: Price = 0
+  for deposit in deposits { total = amounts.add(total, deposit.value()) }
+  total
+}
+
+pub spec fn value_in_cents(deposits: [Deposit]) -> Int {
+  deposits.sum(deposit => deposit.amount.units * deposit.quantity)
+}
+
 spec fn Deposit.is_for(self, part: PartNumber, amount: Price) -> Bool {
   @part == part and @amount == amount
 }

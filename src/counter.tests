@@ -1,0 +1,117 @@
+import ./catalog { Part }
+import ./pricing { Band, Discount }
+
+fn item(part: PartNumber, quantity: Quantity = 1) -> Item { Item { part, quantity } }
+
+// OLD was replaced by a pump and two seals, which retail at 150 and 3.
+fn sample_dealer(on_freight: Bool = false) -> Dealer {
+  agreement = Agreement { terms: :off_retail(10) }
+  Dealer {
+    catalog: Catalog(
+      Map.of_pairs([
+        ("PUMP", Part { description: "Pump", cost: 100, core_charge: 40 }),
+        ("SEAL", Part { description: "Seal", cost: 2 }),
+      ]),
+      Map.of_pairs([("OLD", [item("PUMP"), item("SEAL", 2)])]),
+    ),
+    pricing: Policy { bands: [Band { from_cost: 0, markup: 50 }] },
+    tax: Tax { rate: 10, on_freight },
+    accounts: Map.of_pairs([
+      ("garage", Account { agreement }),
+      ("city", Account { agreement, tax_exempt: true }),
+    ]),
+  }
+}
+
+test "a retail ticket has the kit's parts, their deposits, freight and tax" {
+  ticket =
+    sample_dealer().quote(Order { items: [item("OLD", 2)], freight: 12, cores: [item("OLD")] })
+  expect ticket.substitutions
+    == [Substitution { replaced: item("OLD", 2), by: [item("PUMP", 2), item("SEAL", 4)] }]
+  expect ticket.lines.map(line => (line.part, line.quantity, line.amount))
+    == [("PUMP", 2, 300), ("SEAL", 4, 12)]
+  expect ticket.totals == Totals {
+    parts: 312,
+    freight: 12,
+    tax: 31.20,
+    core_charges: 80,
+    core_credits: 40,
+    due: 395.20,
+  }
+}
+
+test "a trade discount leaves the deposit and the freight alone" {
+  expect sample_dealer()
+      .quote(Order { account: "garage", items: [item("PUMP")], freight: 12 }).totals
+    == Totals {
+      parts: 135,
+      freight: 12,
+      tax: 13.50,
+      core_charges: 40,
+      core_credits: 0,
+      due: 200.50,
+    }
+}
+
+test "freight is taxed if the dealer says so, and an exempt account pays no tax" {
+  dealer = sample_dealer(on_freight: true)
+  order = Order { items: [item("PUMP")], freight: 12 }
+  expect dealer.quote(order).totals.tax == 16.20
+  expect dealer.quote(Order { ..order, account: "city" }).totals.tax == 0
+}
+
+test "a core that comes back later is refunded, but only once" {
+  dealer = sample_dealer()
+  sale = dealer.quote(Order { items: [item("PUMP")] })
+  refund = dealer.quote(Order { cores: [item("PUMP")], open_deposits: sale.cores.open_deposits })
+  again = dealer.quote(Order { cores: [item("PUMP")], open_deposits: refund.cores.open_deposits })
+  expect refund.totals.due == -40
+  expect again.totals.due == 0 and again.cores.uncredited_cores == [item("PUMP")]
+}
+
+test "a refund is what was paid, even if the core charge has changed since" {
+  order = Order { cores: [item("PUMP")], open_deposits: [Deposit { part: "PUMP", amount: 35 }] }
+  expect sample_dealer().quote(order).totals.due == -35
+}
+
+test "an empty order comes to nothing" { expect sample_dealer().quote(Order {}).totals.due == 0 }
+
+test "an unknown account or part is refused, and so is a total that doesn't fit" {
+  dealer = sample_dealer()
+  expect dealer.quote(Order { account: "garge" }) fails UnknownAccount { name: "garge" }
+  expect dealer.quote(Order {
+    items: [item("PUMP"), item("X")],
+  }) fails catalog.Problem.unknown_part("X")
+
+  expect dealer.quote(Order { items: [item("PUMP", 1 << 60)] }) fails amounts.TooLarge {}
+}
+
+table Number | text: PartNumber {
+  old_number | "OLD"
+  pump       | "PUMP"
+  seal       | "SEAL"
+}
+
+test "totals match a model of the sample dealer" (
+  asked: List<Number>,
+  returned: List<Number>,
+  freight: u16,
+  is_trade: Bool,
+  on_freight: Bool,
+) {
+  pumps = asked.count(number => number != :seal)
+  seals = asked.count(number => number == :seal) + 2 * asked.count(number => number == :old_number)
+  parts = if is_trade { pumps * 13_500 + seals * 270 } else { pumps * 15_000 + seals * 300 }
+  tax = (parts + (if on_freight { freight } else { 0 }) + 5) / 10
+  cores_owed = max(pumps - returned.count(number => number != :seal), 0)
+
+  ticket = sample_dealer(on_freight).quote(Order {
+    account: if is_trade { "garage" } else { none },
+    items: asked.map(number => item(number.text)),
+    freight: Money.units(freight),
+    cores: returned.map(number => item(number.text)),
+  })
+
+  expect ticket.totals.due.units == parts + freight + tax + cores_owed * 4_000
+  expect ticket.cores.open_deposits.sum(deposit => deposit.quantity) == cores_owed
+}
