@@ -1,0 +1,99 @@
+// A ticket as plain text, for the customer.
+import printf
+import unicode
+import ./amounts { Money }
+import ./catalog { Item, Substitution }
+import ./counter { Line, Ticket, Totals }
+import ./deposits { Credit, Deposit }
+import ./pricing { Basis }
+
+type Row = List<Text>
+
+const headings: Row = ["Qty", "Part", "Description", "Retail", "Each", "Amount"]
+
+pub fn ticket_text(ticket: Ticket) -> Text {
+  customer = if ticket.account is some(name) { "trade account {name}" } else { "retail" }
+  "Parts ticket: {printf.replace_control_chars(customer)}\n"
+    + section("Substitutions", ticket.substitutions.map(substitution_text))
+    + "\n{charges_table(ticket)}"
+    + section("Cores with no deposit to cancel", ticket.cores.uncredited_cores.map(item_text))
+    + section("Deposits still open", ticket.cores.open_deposits.map(deposit_text))
+}
+
+// A section with nothing in it is left out.
+fn section(title: Str, entries: [Text]) -> Text {
+  if entries.is_empty() { return "" }
+  "\n{title}\n" + entries.map(entry => "  {printf.replace_control_chars(entry)}\n").join("")
+}
+
+fn item_text(item: Item) -> Text { "{item.quantity} x {item.part}" }
+
+fn substitution_text(step: Substitution) -> Text {
+  "{item_text(step.replaced)} replaced by {step.by.map(item_text).join(", ")}"
+}
+
+fn deposit_text(deposit: Deposit) -> Text {
+  "{deposit.quantity} x {deposit.part} at {deposit.amount}"
+}
+
+fn charges_table(ticket: Ticket) -> Text {
+  var rows: List<Row> = [headings]
+  for line in ticket.lines {
+    rows.push(part_row(line))
+    if line.deposit() is some(deposit) { rows.push(deposit_row(deposit, "Core charge", sign: 1)) }
+  }
+
+  rows += ticket.cores.credits.map(credit_row)
+  rows.push([])
+  rows += total_rows(ticket.totals)
+  unicode.format_table(rows, [:right, :left, :left, :right, :right, :right])
+}
+
+fn part_row(line: Line) -> Row {
+  price = line.price
+  var row: Row = [
+    "{line.quantity}",
+    line.part,
+    line.description,
+    "{price.retail}",
+    "{price.charged}",
+    "{line.amount}",
+  ]
+  if remark(price.basis) is some(text) { row.push(text) }
+  row
+}
+
+// Explains a trade price that isn't the agreed one.
+table remark(basis: Basis) -> Str? {
+  :retail or :agreement => none
+  :margin_floor         => "minimum price"
+  :retail_cap           => "capped at retail"
+}
+
+fn credit_row(credit: Credit) -> Row {
+  deposit_row(credit.cancels, "Core returned: {credit.core}", sign: -1)
+}
+
+fn deposit_row(deposit: Deposit, label: Str, sign: Int) -> Row {
+  [
+    "{deposit.quantity}",
+    deposit.part,
+    label,
+    "",
+    "{deposit.amount * sign}",
+    "{deposit.value() * sign}",
+  ]
+}
+
+fn total_rows(totals: Totals) -> List<Row> {
+  [
+    total_row("Parts", totals.parts),
+    total_row("Freight", totals.freight),
+    total_row("Tax", totals.tax),
+    total_row("Core charges", totals.core_charges),
+    total_row("Core credits", -totals.core_credits),
+    total_row(if totals.due < 0 { "Refund due" } else { "Total due" }, totals.due.abs()),
+  ]
+}
+
+fn total_row(label: Str, amount: Money) -> Row { ["", "", label, "", "", "{amount}"] }
