@@ -1,4 +1,5 @@
 // The library's entry point: a dealer turns an order into a ticket.
+import json { Json }
 import ./amounts { Money, Percent, Price, Quantity, share_in_cents }
 import ./catalog { Catalog, Item, PartNumber, Substitution }
 import ./deposits { Deposit, Settlement }
@@ -47,6 +48,9 @@ pub data Ticket {
   cores: Settlement,
   totals: Totals,
 }
+
+pub Order is Json
+pub Ticket is Json
 
 pub data UnknownAccount { name: Text }
 
