@@ -1,9 +1,11 @@
 // The library's entry point: a dealer turns an order into a ticket.
+part ticket_rules
+
 import json { Json }
 import ./amounts { Money, Percent, Price, Quantity, share_in_cents }
 import ./catalog { Catalog, Item, PartNumber, Substitution }
 import ./deposits { Deposit, Settlement }
-import ./pricing { Agreement, Policy, UnitPrice }
+import ./pricing { Agreement, Policy, UnitPrice, keeps_margin }
 
 pub data Tax { rate: Percent, on_freight: Bool = false }
 pub data Account { agreement: Agreement, tax_exempt: Bool = false }
@@ -59,16 +61,54 @@ pub UnknownAccount is Shown {
 }
 
 pub fn Dealer.quote(self, order: Order) -> Ticket {
+  // The lines are fairly priced, and are just what the order's numbers come to.
+  claim if succeeds {
+    every line in result.lines { @is_fair(line) }
+  }
+
+  claim if succeeds {
+    every number: PartNumber {
+      units_sold(result.lines, number) == @catalog.units_in(order.items, number)
+    }
+  }
+
+  // No core or deposit is lost, or counted twice.
+  claim if succeeds { result.cores.accounts_for_cores(order.cores) }
+  claim if succeeds {
+    result.cores.accounts_for_deposits(
+      @all_deposits(order.open_deposits, @catalog.resolve(order.items).items)
+    )
+  }
+
+  claim if succeeds { result.adds_up() and result.totals.freight == order.freight }
+
+  // An account can only lower the prices and waive the tax.
+  claim if succeeds {
+    items = @catalog.resolve(order.items).items
+    result.cores
+        == deposits.settle(@catalog, @all_deposits(order.open_deposits, items), order.cores)
+      and result.totals.core_charges.units == @core_cents(items)
+  }
+
+  claim if succeeds {
+    @is_within_retail(result.lines, @catalog.resolve(order.items).items, order.account is none)
+  }
+
+  claim if succeeds {
+    is_exempt = order.account is some(name) and @accounts[name].tax_exempt
+    result.totals.tax.units
+      == if is_exempt { 0 } else { @tax.cents_on(result.totals.parts, order.freight) }
+  }
+
   account = @find_account(order.account)
   resolution = @catalog.resolve(order.items)
-  lines = resolution.items.map(item => @price_line(item, account))
-
-  new_deposits = deposits_on(lines)
-  cores = deposits.settle(@catalog, order.open_deposits + new_deposits, order.cores)
+  lines = @price_lines(resolution.items, account)
+  cores =
+    deposits.settle(@catalog, @all_deposits(order.open_deposits, resolution.items), order.cores)
 
   parts = amounts.total(lines, line => line.amount)
   tax = if account?.tax_exempt == true { 0 } else { @tax.on(parts, order.freight) }
-  core_charges = deposits.total_value(new_deposits)
+  core_charges = deposits.total_value(@deposits_on(resolution.items))
   core_credits = deposits.total_value(cores.credits.map(credit => credit.cancels))
   charges = amounts.total([parts, order.freight, tax, core_charges], charge => charge)
 
@@ -95,6 +135,33 @@ fn Dealer.find_account(self, name: Text?) -> read Account? {
   account
 }
 
+fn Dealer.price_lines(self, items: [Item], account: read Account?) -> List<Line> {
+  claim if succeeds {
+    every line in result { @is_fair(line) }
+  }
+
+  claim if succeeds {
+    every number: PartNumber {
+      units_sold(result, number) == catalog.quantity_of(items, number)
+    }
+  }
+
+  claim if succeeds {
+    result.sum(line => line.core_charge.units * line.quantity) == @core_cents(items)
+  }
+
+  claim if succeeds { @is_within_retail(result, items, account is none) }
+
+  var lines = List<Line>()
+  for at, item in items {
+    invariant @is_within_retail(lines, items[..at], account is none)
+
+    lines.push(@price_line(item, account))
+  }
+
+  lines
+}
+
 fn Dealer.price_line(self, item: Item, account: read Account?) -> Line {
   part = @catalog.parts[item.part]
   price = @pricing.unit_price(part, account?.agreement)
@@ -108,12 +175,28 @@ fn Dealer.price_line(self, item: Item, account: read Account?) -> Line {
   }
 }
 
-pub fn Line.deposit(self) -> Deposit? {
-  if @core_charge == 0 { return none }
-  Deposit { part: @part, quantity: @quantity, amount: @core_charge }
+// Deposits come straight from the catalog, so that no price or account can affect them.
+fn Dealer.deposits_on(self, items: [Item]) -> List<Deposit> {
+  claim deposits.value_in_cents(result) == @core_cents(items)
+  claim every deposit in result {
+    @catalog.parts.get(deposit.part)?.core_charge == deposit.amount
+  }
+
+  var charged = List<Deposit>()
+  for item in items {
+    amount = @catalog.parts[item.part].core_charge
+    if amount > 0 {
+      charged.push(Deposit { part: item.part, quantity: item.quantity, amount })
+    }
+  }
+
+  charged
 }
 
-pub fn deposits_on(lines: [Line]) -> List<Deposit> { lines.filter_map(line => line.deposit()) }
+// Cores may cancel the deposits from earlier tickets, and those on the items that are sold now.
+fn Dealer.all_deposits(self, earlier: [Deposit], items: [Item]) -> List<Deposit> {
+  earlier + @deposits_on(items)
+}
 
 // Tax is rounded once for the whole ticket. Deposits are refundable, so they aren't taxed.
 fn Tax.on(self, parts: Price, freight: Price) -> Price {

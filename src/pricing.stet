@@ -19,6 +19,7 @@ pub data Policy {
 }
 
 fn Policy.band_for(self, cost: Price) -> Band {
+  claim never panics
   claim @bands.has(result) and result.from_cost <= cost
   claim every band in @bands { not result.from_cost < band.from_cost <= cost }
 
@@ -54,8 +55,15 @@ fn mark_up(cost: Price, markup: Percent) -> Price {
   amounts.add(cost, amounts.percent_of(cost, markup))
 }
 
+pub spec fn Policy.retail_cents(self, part: Part) -> Int {
+  cost = part.cost.units
+  marked_up = cost + share_in_cents(cost, @band_for(part.cost).markup)
+  max(marked_up, (cost * 100_000).ceil_div(100_000 - @margin_for(part).units))
+}
+
 // The floor applies here too. Otherwise it could lift a trade price above retail.
 pub fn Policy.retail_price(self, part: Part) -> Price {
+  claim if succeeds { result.units == @retail_cents(part) }
   claim if succeeds { keeps_margin(result.units, part.cost, @margin_for(part)) }
   claim if succeeds { result >= part.cost }
 
@@ -81,7 +89,7 @@ pub data UnitPrice { charged: Price, retail: Price, basis: Basis }
 
 // A retail customer has no agreement.
 pub fn Policy.unit_price(self, part: Part, agreement: read Agreement?) -> UnitPrice {
-  claim if succeeds { result.retail == @retail_price(part) }
+  claim if succeeds { result.retail.units == @retail_cents(part) }
   claim if succeeds and agreement is none { result.charged == result.retail }
   claim if succeeds { part.cost <= result.charged <= result.retail }
   claim if succeeds {

@@ -40,7 +40,7 @@ fn charges_table(ticket: Ticket) -> Text {
   var rows: List<Row> = [headings]
   for line in ticket.lines {
     rows.push(part_row(line))
-    if line.deposit() is some(deposit) { rows.push(deposit_row(deposit, "Core charge", sign: 1)) }
+    if line.core_charge > 0 { rows.push(core_charge_row(line)) }
   }
 
   rows += ticket.cores.credits.map(credit_row)
@@ -68,6 +68,11 @@ table remark(basis: Basis) -> Str? {
   :retail or :agreement => none
   :margin_floor         => "minimum price"
   :retail_cap           => "capped at retail"
+}
+
+fn core_charge_row(line: Line) -> Row {
+  deposit = Deposit { part: line.part, quantity: line.quantity, amount: line.core_charge }
+  deposit_row(deposit, "Core charge", sign: 1)
 }
 
 fn credit_row(credit: Credit) -> Row {
