@@ -13,3 +13,16 @@
 5. My core charge is the catalog's, with no markup or discount.
 6. Each core that I hand in cancels at most one deposit, and no deposit is refunded twice.
 7. My ticket adds up to the cent.
+
+## Other rules
+- Part numbers, categories and account names match exactly, including their case.
+- One unknown part or account refuses the whole order. One loop, dead end, or number that's both current and replaced refuses the whole catalog.
+- A ticket has one line for each current part, in order of part number, however many ways it was asked for.
+- A markup or a discount is rounded to the nearest cent for each unit, and tax once for the ticket. Half a cent goes up. A floor is always rounded up.
+- A part at the bottom of one band can retail for less than one at the top of the band below.
+- Freight is passed on as it's given, with no markup or discount.
+- A core fits a deposit on its own number, or on any number that replaced it, directly or not.
+- A core that fits no open deposit earns nothing, and is listed on the ticket, even if its number is unknown.
+- Of two equal deposits, the earlier is canceled first. Of two cores that fit the last deposit, the earlier is credited.
+- A refund is the deposit that was paid, even if the catalog's core charge has changed since.
+- An order is refused if a quantity or an amount in cents doesn't fit in 63 bits, or if it returns 2^32 cores or more.
