@@ -27,7 +27,18 @@ fn Policy.band_for(self, cost: Price) -> Band {
     else panic("a band starts at 0")
 }
 
+// The claims use this, and not `margin_for`, so that a slip in that lookup can't change them too.
+pub spec fn Policy.required_margin(self, part: Part) -> Margin {
+  if part.category is some(category) and @category_floors.has(category) {
+    @category_floors[category]
+  } else {
+    @margin_floor
+  }
+}
+
 pub fn Policy.margin_for(self, part: Part) -> Margin {
+  claim result == @required_margin(part)
+
   @category_floors.get(part.category else return @margin_floor) else @margin_floor
 }
 
@@ -39,7 +50,7 @@ pub spec fn keeps_margin(cents: Int, cost: Price, margin: Margin) -> Bool {
 fn Policy.floor_price(self, part: Part) -> Price {
   claim if succeeds {
     every cents: Int {
-      keeps_margin(cents, part.cost, @margin_for(part)) == (cents >= result.units)
+      keeps_margin(cents, part.cost, @required_margin(part)) == (cents >= result.units)
     }
   }
 
@@ -58,13 +69,16 @@ fn mark_up(cost: Price, markup: Percent) -> Price {
 pub spec fn Policy.retail_cents(self, part: Part) -> Int {
   cost = part.cost.units
   marked_up = cost + share_in_cents(cost, @band_for(part.cost).markup)
-  max(marked_up, (cost * 100_000).ceil_div(100_000 - @margin_for(part).units))
+  max(marked_up, (cost * 100_000).ceil_div(100_000 - @required_margin(part).units))
 }
 
 // The floor applies here too. Otherwise it could lift a trade price above retail.
 pub fn Policy.retail_price(self, part: Part) -> Price {
   claim if succeeds { result.units == @retail_cents(part) }
-  claim if succeeds { keeps_margin(result.units, part.cost, @margin_for(part)) }
+  claim if succeeds {
+    keeps_margin(result.units, part.cost, @required_margin(part))
+  }
+
   claim if succeeds { result >= part.cost }
 
   max(mark_up(part.cost, @band_for(part.cost).markup), @floor_price(part))
@@ -93,7 +107,7 @@ pub fn Policy.unit_price(self, part: Part, agreement: read Agreement?) -> UnitPr
   claim if succeeds and agreement is none { result.charged == result.retail }
   claim if succeeds { part.cost <= result.charged <= result.retail }
   claim if succeeds {
-    keeps_margin(result.charged.units, part.cost, @margin_for(part))
+    keeps_margin(result.charged.units, part.cost, @required_margin(part))
   }
 
   retail = @retail_price(part)

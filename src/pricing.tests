@@ -29,6 +29,7 @@ test "a floor is a share of the price, and is rounded up" {
 test "a category's floor takes the place of the general one" {
   expect policy.floor_price(costing(100, "oil")) == 100
   expect policy.floor_price(costing(100, "brakes")) == 125
+  expect policy.floor_price(costing(100, "Oil")) == 125
 }
 
 test "a floor above the band's price lifts the retail price" {

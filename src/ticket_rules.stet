@@ -7,7 +7,7 @@ pub spec fn Dealer.is_fair(self, line: Line) -> Bool {
   line.core_charge == part.core_charge
     and line.price.retail.units == @pricing.retail_cents(part)
     and part.cost <= line.price.charged <= line.price.retail
-    and keeps_margin(line.price.charged.units, part.cost, @pricing.margin_for(part))
+    and keeps_margin(line.price.charged.units, part.cost, @pricing.required_margin(part))
     and line.amount == line.price.charged * line.quantity
 }
 
