@@ -42,6 +42,7 @@ pub spec fn share_in_cents(cents: Int, percent: Percent) -> Int {
 }
 
 pub fn percent_of(price: Price, percent: Percent) -> Price {
+  claim fails == (share_in_cents(price.units, percent) > Int.max_value())
   claim if succeeds { result.units == share_in_cents(price.units, percent) }
   claim if percent <= 100 { succeeds and result <= price }
 

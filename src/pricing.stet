@@ -46,8 +46,14 @@ pub spec fn keeps_margin(cents: Int, cost: Price, margin: Margin) -> Bool {
   (cents - cost.units) * 100_000 >= cents * margin.units
 }
 
+spec fn Policy.floor_cents(self, part: Part) -> Int {
+  (part.cost.units * 100_000).ceil_div(100_000 - @required_margin(part).units)
+}
+
 // The lowest price that keeps the part's margin.
 fn Policy.floor_price(self, part: Part) -> Price {
+  claim fails == (@floor_cents(part) > Int.max_value())
+  claim if succeeds { result.units == @floor_cents(part) }
   claim if succeeds {
     every cents: Int {
       keeps_margin(cents, part.cost, @required_margin(part)) == (cents >= result.units)
@@ -59,6 +65,7 @@ fn Policy.floor_price(self, part: Part) -> Price {
 }
 
 fn mark_up(cost: Price, markup: Percent) -> Price {
+  claim fails == (cost.units + share_in_cents(cost.units, markup) > Int.max_value())
   claim if succeeds {
     result.units == cost.units + share_in_cents(cost.units, markup)
   }
@@ -69,11 +76,12 @@ fn mark_up(cost: Price, markup: Percent) -> Price {
 pub spec fn Policy.retail_cents(self, part: Part) -> Int {
   cost = part.cost.units
   marked_up = cost + share_in_cents(cost, @band_for(part.cost).markup)
-  max(marked_up, (cost * 100_000).ceil_div(100_000 - @required_margin(part).units))
+  max(marked_up, @floor_cents(part))
 }
 
 // The floor applies here too. Otherwise it could lift a trade price above retail.
 pub fn Policy.retail_price(self, part: Part) -> Price {
+  claim fails == (@retail_cents(part) > Int.max_value())
   claim if succeeds { result.units == @retail_cents(part) }
   claim if succeeds {
     keeps_margin(result.units, part.cost, @required_margin(part))
@@ -103,6 +111,10 @@ pub data UnitPrice { charged: Price, retail: Price, basis: Basis }
 
 // A retail customer has no agreement.
 pub fn Policy.unit_price(self, part: Part, agreement: read Agreement?) -> UnitPrice {
+  // Whatever has a retail price has a trade price too.
+  claim fails == (@retail_cents(part) > Int.max_value())
+  claim never panics
+
   claim if succeeds { result.retail.units == @retail_cents(part) }
   claim if succeeds and agreement is none { result.charged == result.retail }
   claim if succeeds { part.cost <= result.charged <= result.retail }
@@ -112,9 +124,11 @@ pub fn Policy.unit_price(self, part: Part, agreement: read Agreement?) -> UnitPr
 
   retail = @retail_price(part)
   trade = agreement else return UnitPrice { charged: retail, retail, basis: :retail }
+  capped = UnitPrice { charged: retail, retail, basis: :retail_cap }
   agreed: Price = match trade.terms_for(part) {
     :off_retail(discount) => retail - amounts.percent_of(retail, discount)
-    :cost_plus(markup) => mark_up(part.cost, markup)
+    // A price that's too large to work out is above retail, which did fit.
+    :cost_plus(markup) => mark_up(part.cost, markup) catch TooLarge(_) { return capped }
   }
 
   floor = @floor_price(part)
@@ -122,9 +136,6 @@ pub fn Policy.unit_price(self, part: Part, agreement: read Agreement?) -> UnitPr
     return UnitPrice { charged: floor, retail, basis: :margin_floor }
   }
 
-  if agreed > retail {
-    return UnitPrice { charged: retail, retail, basis: :retail_cap }
-  }
-
+  if agreed > retail { return capped }
   UnitPrice { charged: agreed, retail, basis: :agreement }
 }

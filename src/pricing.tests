@@ -68,6 +68,17 @@ test "an agreed price is capped at retail" {
   expect charged(Agreement { terms: :cost_plus(40.01) }) == (140, :retail_cap)
 }
 
+test "an agreed price that's too large to work out is capped at retail too" {
+  agreement = Agreement { terms: :cost_plus(9_000_000_000_000_000) }
+  expect policy.unit_price(costing(2_000), agreement)
+    == UnitPrice { charged: 2_800, retail: 2_800, basis: :retail_cap }
+
+  // Here the markup fits, but its sum with the cost doesn't.
+  dear = costing(50_000_000_000_000_000)
+  expect policy.unit_price(dear, Agreement { terms: :cost_plus(100) }).charged
+    == 70_000_000_000_000_000
+}
+
 test "where the floor sets the retail price, the trade pays the same" {
   expect policy.unit_price(costing(100, "glass"), Agreement { terms: :off_retail(10) })
     == UnitPrice { charged: 200, retail: 200, basis: :margin_floor }
