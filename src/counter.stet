@@ -67,6 +67,10 @@ pub fn Dealer.quote(self, order: Order) -> Ticket {
   }
 
   claim if succeeds {
+    every line in result.lines { @is_as_agreed(line, @agreement_of(order.account)) }
+  }
+
+  claim if succeeds {
     every number: PartNumber {
       units_sold(result.lines, number) == @catalog.units_in(order.items, number)
     }
@@ -80,6 +84,7 @@ pub fn Dealer.quote(self, order: Order) -> Ticket {
     )
   }
 
+  claim if succeeds { result.account == order.account }
   claim if succeeds { result.adds_up() and result.totals.freight == order.freight }
 
   // An account can only lower the prices and waive the tax.
@@ -137,7 +142,7 @@ fn Dealer.find_account(self, name: Text?) -> read Account? {
 
 fn Dealer.price_lines(self, items: [Item], account: read Account?) -> List<Line> {
   claim if succeeds {
-    every line in result { @is_fair(line) }
+    every line in result { @is_fair(line) and @is_as_agreed(line, account?.agreement) }
   }
 
   claim if succeeds {

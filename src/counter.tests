@@ -30,6 +30,23 @@ test "a trade discount leaves the deposit and the freight alone" {
     }
 }
 
+test "each account gets its own terms for each category" {
+  var dealer = sample_dealer()
+  var parts = copy dealer.catalog.parts
+  parts["SEAL"].category = "seals"
+  dealer.catalog = Catalog(parts, dealer.catalog.replacements)
+  dealer.accounts["garage"].agreement.category_terms["seals"] = :cost_plus(5)
+  dealer.accounts["city"].agreement.terms = :cost_plus(60)
+
+  garage = dealer.quote(Order { account: "garage", items: [item("OLD")] })
+  expect garage.lines.map(line => (line.price.charged, line.price.basis))
+    == [(135, :agreement), (2.10, :agreement)]
+
+  city = dealer.quote(Order { account: "city", items: [item("OLD")] })
+  expect city.lines.map(line => (line.price.charged, line.price.basis))
+    == [(150, :retail_cap), (3, :retail_cap)]
+}
+
 test "freight is taxed if the dealer says so, and an exempt account pays no tax" {
   dealer = sample_dealer(on_freight: true)
   order = Order { items: [item("PUMP")], freight: 12 }

@@ -109,12 +109,54 @@ pub type Basis = retail | agreement | margin_floor | retail_cap
 
 pub data UnitPrice { charged: Price, retail: Price, basis: Basis }
 
+// What an agreement makes of a part's price, before the floor and the cap. Like `required_margin`,
+// it does its own lookup on purpose.
+spec fn Agreement.agreed_cents(self, part: Part, retail_cents: Int) -> Int {
+  terms = if part.category is some(category) and @category_terms.has(category) {
+    @category_terms[category]
+  } else {
+    @terms
+  }
+
+  match terms {
+    :off_retail(discount) => retail_cents - share_in_cents(retail_cents, discount)
+    :cost_plus(markup) => part.cost.units + share_in_cents(part.cost.units, markup)
+  }
+}
+
+// What one unit sells for: the agreed price, raised to the floor or capped at retail.
+pub spec fn Policy.charged_cents(self, part: Part, agreement: Agreement?) -> Int {
+  retail = @retail_cents(part)
+  trade = agreement else return retail
+  min(max(trade.agreed_cents(part, retail), @floor_cents(part)), retail)
+}
+
+// The price is what its basis says, and the floor or the cap is only blamed if it changed the
+// price.
+pub spec fn Policy.has_true_basis(
+  self,
+  price: UnitPrice,
+  part: Part,
+  agreement: Agreement?,
+) -> Bool {
+  trade = agreement else return price.basis == :retail
+  agreed = trade.agreed_cents(part, @retail_cents(part))
+  match price.basis {
+    :retail => false
+    :agreement => price.charged.units == agreed
+    :margin_floor => price.charged.units == @floor_cents(part) and agreed < price.charged.units
+    :retail_cap => price.charged.units == @retail_cents(part) and agreed > price.charged.units
+  }
+}
+
 // A retail customer has no agreement.
 pub fn Policy.unit_price(self, part: Part, agreement: read Agreement?) -> UnitPrice {
   // Whatever has a retail price has a trade price too.
   claim fails == (@retail_cents(part) > Int.max_value())
   claim never panics
 
+  claim if succeeds { result.charged.units == @charged_cents(part, agreement) }
+  claim if succeeds { @has_true_basis(result, part, agreement) }
   claim if succeeds { result.retail.units == @retail_cents(part) }
   claim if succeeds and agreement is none { result.charged == result.retail }
   claim if succeeds { part.cost <= result.charged <= result.retail }

@@ -11,6 +11,17 @@ pub spec fn Dealer.is_fair(self, line: Line) -> Bool {
     and line.amount == line.price.charged * line.quantity
 }
 
+spec fn Dealer.agreement_of(self, account: Text?) -> Agreement? {
+  if account is some(name) and @accounts.has(name) { @accounts[name].agreement } else { none }
+}
+
+// The line has the price that this agreement gives its part, and the true reason for it.
+pub spec fn Dealer.is_as_agreed(self, line: Line, agreement: Agreement?) -> Bool {
+  part = @catalog.parts.get(line.part) else return false
+  line.price.charged.units == @pricing.charged_cents(part, agreement)
+    and @pricing.has_true_basis(line.price, part, agreement)
+}
+
 pub spec fn units_sold(lines: [Line], number: PartNumber) -> Int {
   lines.sum(line => if line.part == number { line.quantity } else { 0 })
 }
