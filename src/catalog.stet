@@ -119,13 +119,14 @@ pub data Resolution {
   substitutions: List<Substitution>,
 }
 
-// How many of the current part `target` one unit of `number` comes to: the quantities along each
-// chain are multiplied, and the chains are added up.
+// How many of `target` one unit of `number` comes to, or passes through if `target` is an old
+// number: the quantities along each chain are multiplied, and the chains are added up.
 pub spec fn Catalog.units_of(self, number: PartNumber, target: PartNumber) -> Int {
   decreases (depth(@depths, number), 1, 0)
 
-  kit = @replacements.get(number) else return if number == target { 1 } else { 0 }
-  @units_in_first(number, kit.size, target)
+  own = if number == target { 1 } else { 0 }
+  kit = @replacements.get(number) else return own
+  own + @units_in_first(number, kit.size, target)
 }
 
 // The same, for just the first `count` items of an old number's kit.
@@ -154,6 +155,34 @@ pub spec fn quantity_of(items: [Item], target: PartNumber) -> Int {
   items.sum(item => if item.part == target { item.quantity } else { 0 })
 }
 
+pub spec fn quantity_replaced(steps: [Substitution], target: PartNumber) -> Int {
+  steps.sum(step => if step.replaced.part == target { step.replaced.quantity } else { 0 })
+}
+
+spec fn is_multiple(items: [Item], kit: [Item], times: Int) -> Bool {
+  items.size == kit.size and every at, item in items {
+    item.part == kit[at].part and item.quantity == kit[at].quantity * times
+  }
+}
+
+// The step shows an old number's whole kit, once for each unit that's replaced.
+spec fn Catalog.has_step(self, step: Substitution) -> Bool {
+  kit = @replacements.get(step.replaced.part) else return false
+  is_multiple(step.by, kit, step.replaced.quantity)
+}
+
+// The steps are the catalog's, and replace just the old units that the order passes through.
+pub spec fn Catalog.explains(self, asked: [Item], steps: [Substitution]) -> Bool {
+  (every step in steps { @has_step(step) }) and every number: PartNumber {
+    if @replacements.has(number) { quantity_replaced(steps, number) == @units_in(asked, number) }
+  }
+}
+
+// How many of `target` the customer takes away, which is none of an old number.
+pub spec fn Catalog.units_supplied(self, asked: [Item], target: PartNumber) -> Int {
+  if @replacements.has(target) { 0 } else { @units_in(asked, target) }
+}
+
 // Follows the replacements of what was asked for, down to current parts.
 pub fn Catalog.resolve(self, asked: [Item]) -> Resolution {
   claim if succeeds {
@@ -162,9 +191,11 @@ pub fn Catalog.resolve(self, asked: [Item]) -> Resolution {
 
   claim if succeeds {
     every target: PartNumber {
-      quantity_of(result.items, target) == @units_in(asked, target)
+      quantity_of(result.items, target) == @units_supplied(asked, target)
     }
   }
+
+  claim if succeeds { @explains(asked, result.substitutions) }
 
   var items = List<Item>(), substitutions = List<Substitution>()
 
@@ -174,14 +205,26 @@ pub fn Catalog.resolve(self, asked: [Item]) -> Resolution {
   @add_pending(edit pending, asked)
   while not pending.is_empty() {
     invariant every item in items { @parts.has(item.part) }
+    invariant every step in substitutions { @has_step(step) }
     invariant every target: PartNumber {
-      quantity_of(items, target) + @units_pending(pending.items(), target)
-        == @units_in(asked, target)
+      quantity_of(items, target) + quantity_replaced(substitutions, target)
+        == @units_in(asked, target) - @units_pending(pending.items(), target)
+    }
+
+    invariant every target: PartNumber {
+      if @replacements.has(target) {
+        quantity_of(items, target) == 0
+      } else {
+        quantity_replaced(substitutions, target) == 0
+      }
     }
 
     item = @take_deepest(edit pending)
     if @replacements.get(item.part) is some(kit) {
-      prove every target: PartNumber { @units_of(item.part, target) == @units_in(kit, target) } by {
+      prove every target: PartNumber {
+        @units_of(item.part, target)
+          == (if item.part == target { 1 } else { 0 }) + @units_in(kit, target)
+      } by {
         kit_adds_up(self, item.part, kit.size, target)
       }
 
@@ -249,6 +292,7 @@ fn Catalog.take_deepest(self, edit pending: Heap<Pending>) -> Item {
 }
 
 fn Catalog.scale(self, kit: [Item], times: Quantity) -> List<Item> {
+  claim if succeeds { is_multiple(result, kit, times) }
   claim if succeeds {
     every target: PartNumber { @units_in(result, target) == times * @units_in(kit, target) }
   }

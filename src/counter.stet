@@ -72,9 +72,11 @@ pub fn Dealer.quote(self, order: Order) -> Ticket {
 
   claim if succeeds {
     every number: PartNumber {
-      units_sold(result.lines, number) == @catalog.units_in(order.items, number)
+      units_sold(result.lines, number) == @catalog.units_supplied(order.items, number)
     }
   }
+
+  claim if succeeds { @catalog.explains(order.items, result.substitutions) }
 
   // No core or deposit is lost, or counted twice.
   claim if succeeds { result.cores.accounts_for_cores(order.cores) }
