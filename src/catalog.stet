@@ -41,6 +41,7 @@ pub type Catalog {
   // For each old number, the length of its longest chain of replacements.
   depths: Map<PartNumber, Size>,
 }
+  claim every number, _ in @depths { @replacements.has(number) }
   // Each replacement leads to known numbers of a lower depth, so there's no loop or dead end.
   claim every number, kit in @replacements {
     not @parts.has(number) and every item in kit {
@@ -80,6 +81,10 @@ pub fn Catalog.new(
 
 // Returns the depth of each old number, or fails if there's a loop.
 fn measure_chains(replacements: Map<PartNumber, Kit>) -> Map<PartNumber, Size> {
+  claim if succeeds {
+    every number, _ in result { replacements.has(number) }
+  }
+
   var edges = List<(PartNumber, PartNumber)>()
   for number, kit in replacements {
     for item in kit {
@@ -178,6 +183,22 @@ pub spec fn Catalog.explains(self, asked: [Item], steps: [Substitution]) -> Bool
   }
 }
 
+// No old number is replaced twice, or turns up in a kit after it was replaced.
+pub spec fn are_in_chain_order(steps: [Substitution]) -> Bool {
+  every at, step in steps {
+    every earlier in 0..at {
+      number = steps[earlier].replaced.part
+      step.replaced.part != number and every item in step.by { item.part != number }
+    }
+  }
+}
+
+pub spec fn are_in_part_order(items: [Item]) -> Bool {
+  every at, item in items {
+    every earlier in 0..at { items[earlier].part < item.part }
+  }
+}
+
 // How many of `target` the customer takes away, which is none of an old number.
 pub spec fn Catalog.units_supplied(self, asked: [Item], target: PartNumber) -> Int {
   if @replacements.has(target) { 0 } else { @units_in(asked, target) }
@@ -196,6 +217,9 @@ pub fn Catalog.resolve(self, asked: [Item]) -> Resolution {
   }
 
   claim if succeeds { @explains(asked, result.substitutions) }
+  claim if succeeds {
+    are_in_part_order(result.items) and are_in_chain_order(result.substitutions)
+  }
 
   var items = List<Item>(), substitutions = List<Substitution>()
 
@@ -218,6 +242,11 @@ pub fn Catalog.resolve(self, asked: [Item]) -> Resolution {
         quantity_replaced(substitutions, target) == 0
       }
     }
+
+    invariant are_in_part_order(items) and are_in_chain_order(substitutions)
+    invariant @is_queue(pending.items())
+    invariant every item in items { @is_finished(item.part, pending.items()) }
+    invariant every step in substitutions { @is_finished(step.replaced.part, pending.items()) }
 
     item = @take_deepest(edit pending)
     if @replacements.get(item.part) is some(kit) {
@@ -247,17 +276,40 @@ fn is_deeper(a: Pending, b: Pending) -> Bool {
   a.depth > b.depth or (a.depth == b.depth and a.item.part < b.item.part)
 }
 
+// The order in which `resolve` takes the numbers.
+spec fn Catalog.comes_before(self, a: PartNumber, b: PartNumber) -> Bool {
+  depth(@depths, a) > depth(@depths, b) or (depth(@depths, a) == depth(@depths, b) and a < b)
+}
+
+spec fn Catalog.is_queue(self, pending: [Pending]) -> Bool {
+  is_heap(pending, is_deeper)
+    and every entry in pending { entry.depth == depth(@depths, entry.item.part) }
+}
+
+// The number's turn has passed, so it can't come up again.
+spec fn Catalog.is_finished(self, number: PartNumber, pending: [Pending]) -> Bool {
+  every entry in pending { @comes_before(number, entry.item.part) }
+}
+
 spec fn Catalog.units_pending(self, pending: [Pending], target: PartNumber) -> Int {
   pending.sum(entry => entry.item.quantity * @units_of(entry.item.part, target))
 }
 
 fn Catalog.add_pending(self, edit pending: Heap<Pending>, items: [Item]) {
+  proved require @is_queue(pending.items())
+  claim @is_queue(pending.items())
+  claim every entry in pending.items() { (old pending).items().has(entry) or items.has(entry.item) }
   claim every target: PartNumber {
     @units_pending(pending.items(), target)
       == @units_pending((old pending).items(), target) + @units_in(items, target)
   }
 
   for at, item in items {
+    invariant @is_queue(pending.items())
+    invariant every entry in pending.items() {
+      (old pending).items().has(entry) or items.has(entry.item)
+    }
+
     invariant every target: PartNumber {
       @units_pending(pending.items(), target)
         == @units_pending((old pending).items(), target) + @units_in(items[..at], target)
@@ -270,6 +322,13 @@ fn Catalog.add_pending(self, edit pending: Heap<Pending>, items: [Item]) {
 // Removes every entry for the deepest number, and adds them up.
 fn Catalog.take_deepest(self, edit pending: Heap<Pending>) -> Item {
   require not pending.is_empty()
+  proved require @is_queue(pending.items())
+  claim if succeeds {
+    @is_queue(pending.items()) and @is_finished(result.part, pending.items())
+  }
+
+  claim if succeeds { result.part == (old pending).items()[0].item.part }
+  claim every entry in pending.items() { (old pending).items().has(entry) }
   claim if succeeds {
     every target: PartNumber {
       @units_pending(pending.items(), target) + result.quantity * @units_of(result.part, target)
@@ -277,8 +336,12 @@ fn Catalog.take_deepest(self, edit pending: Heap<Pending>) -> Item {
     }
   }
 
+  proof heap_root_is_minimum(pending.items(), is_deeper)
   var merged = (pending.pop(is_deeper) else never).item
   while pending.peek() is some(next) and next.item.part == merged.part {
+    invariant @is_queue(pending.items()) and merged.part == (old pending).items()[0].item.part
+    invariant every entry in pending.items() { (old pending).items().has(entry) }
+    invariant every entry in pending.items() { not @comes_before(entry.item.part, merged.part) }
     invariant every target: PartNumber {
       @units_pending(pending.items(), target) + merged.quantity * @units_of(merged.part, target)
         == @units_pending((old pending).items(), target)
@@ -288,6 +351,7 @@ fn Catalog.take_deepest(self, edit pending: Heap<Pending>) -> Item {
     pending.pop(is_deeper)
   }
 
+  proof heap_root_is_minimum(pending.items(), is_deeper)
   merged
 }
 

@@ -76,7 +76,11 @@ pub fn Dealer.quote(self, order: Order) -> Ticket {
     }
   }
 
+  claim if succeeds { has_one_line_per_part(result.lines) }
+
+  // The substitutions show each step from the order to the lines, once.
   claim if succeeds { @catalog.explains(order.items, result.substitutions) }
+  claim if succeeds { catalog.are_in_chain_order(result.substitutions) }
 
   // No core or deposit is lost, or counted twice.
   claim if succeeds { result.cores.accounts_for_cores(order.cores) }
@@ -143,6 +147,10 @@ fn Dealer.find_account(self, name: Text?) -> read Account? {
 }
 
 fn Dealer.price_lines(self, items: [Item], account: read Account?) -> List<Line> {
+  claim if succeeds {
+    result.size == items.size and every at, line in result { line.part == items[at].part }
+  }
+
   claim if succeeds {
     every line in result { @is_fair(line) and @is_as_agreed(line, account?.agreement) }
   }

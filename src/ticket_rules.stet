@@ -26,6 +26,13 @@ pub spec fn units_sold(lines: [Line], number: PartNumber) -> Int {
   lines.sum(line => if line.part == number { line.quantity } else { 0 })
 }
 
+// The part numbers only rise, so no part has two lines.
+pub spec fn has_one_line_per_part(lines: [Line]) -> Bool {
+  every at, line in lines {
+    every earlier in 0..at { lines[earlier].part < line.part }
+  }
+}
+
 pub spec fn Ticket.adds_up(self) -> Bool {
   @totals.parts == @lines.sum(line => line.amount)
     and @totals.core_charges.units == @lines.sum(line => line.core_charge.units * line.quantity)
