@@ -1,4 +1,6 @@
 // The parts that are sold today, and the old numbers that they replaced.
+part catalog_rules
+
 import graph
 import ./amounts { Price, Quantity, TooLarge }
 
@@ -122,86 +124,6 @@ pub data Resolution {
   items: List<Item>,  // Each current part is here once, in order of part number.
   // Each old number is here once, before those that it leads to.
   substitutions: List<Substitution>,
-}
-
-// How many of `target` one unit of `number` comes to, or passes through if `target` is an old
-// number: the quantities along each chain are multiplied, and the chains are added up.
-pub spec fn Catalog.units_of(self, number: PartNumber, target: PartNumber) -> Int {
-  decreases (depth(@depths, number), 1, 0)
-
-  own = if number == target { 1 } else { 0 }
-  kit = @replacements.get(number) else return own
-  own + @units_in_first(number, kit.size, target)
-}
-
-// The same, for just the first `count` items of an old number's kit.
-spec fn Catalog.units_in_first(self, number: PartNumber, count: Int, target: PartNumber) -> Int {
-  require @replacements.has(number), 0 <= count <= @replacements[number].size
-  decreases (depth(@depths, number), 0, count)
-
-  if count == 0 { return 0 }
-  item = @replacements[number][count - 1]
-  @units_in_first(number, count - 1, target) + item.quantity * @units_of(item.part, target)
-}
-
-proof fn kit_adds_up(catalog: Catalog, number: PartNumber, count: Int, target: PartNumber) {
-  require catalog.replacements.has(number), 0 <= count <= catalog.replacements[number].size
-  claim catalog.units_in_first(number, count, target)
-    == catalog.units_in(catalog.replacements[number][..count], target)
-
-  if count > 0 { kit_adds_up(catalog, number, count - 1, target) }
-}
-
-pub spec fn Catalog.units_in(self, items: [Item], target: PartNumber) -> Int {
-  items.sum(item => item.quantity * @units_of(item.part, target))
-}
-
-pub spec fn quantity_of(items: [Item], target: PartNumber) -> Int {
-  items.sum(item => if item.part == target { item.quantity } else { 0 })
-}
-
-pub spec fn quantity_replaced(steps: [Substitution], target: PartNumber) -> Int {
-  steps.sum(step => if step.replaced.part == target { step.replaced.quantity } else { 0 })
-}
-
-spec fn is_multiple(items: [Item], kit: [Item], times: Int) -> Bool {
-  items.size == kit.size and every at, item in items {
-    item.part == kit[at].part and item.quantity == kit[at].quantity * times
-  }
-}
-
-// The step shows an old number's whole kit, once for each unit that's replaced.
-spec fn Catalog.has_step(self, step: Substitution) -> Bool {
-  kit = @replacements.get(step.replaced.part) else return false
-  is_multiple(step.by, kit, step.replaced.quantity)
-}
-
-// The steps are the catalog's, and replace just the old units that the order passes through.
-pub spec fn Catalog.explains(self, asked: [Item], steps: [Substitution]) -> Bool {
-  (every step in steps { @has_step(step) }) and every number: PartNumber {
-    if @replacements.has(number) { quantity_replaced(steps, number) == @units_in(asked, number) }
-  }
-}
-
-// No old number is replaced twice, or turns up in a kit after it was replaced.
-pub spec fn are_in_chain_order(steps: [Substitution]) -> Bool {
-  every at, step in steps {
-    every earlier in 0..at {
-      number = steps[earlier].replaced.part
-      step.replaced.part != number and every item in step.by { item.part != number }
-    }
-  }
-}
-
-pub spec fn are_in_part_order(items: [Item]) -> Bool {
-  every at, item in items {
-    every earlier in 0..at { items[earlier].part < item.part }
-  }
-}
-
-// How many of `target` the customer takes away, which is none of an old number.
-pub spec fn Catalog.units_supplied(self, asked: [Item], target: PartNumber) -> Int {
-  if @replacements.has(target) { 0 } else { @units_in(asked, target) }
 }
 
 // Follows the replacements of what was asked for, down to current parts.
