@@ -128,6 +128,15 @@ pub data Resolution {
 
 // Follows the replacements of what was asked for, down to current parts.
 pub fn Catalog.resolve(self, asked: [Item]) -> Resolution {
+  claim if @can_supply(asked) { succeeds }
+  claim if succeeds {
+    every item in asked { @knows(item.part) }
+  }
+
+  claim if fails Problem.unknown_part(number) {
+    not @knows(number) and any item in asked { item.part == number }
+  }
+
   claim if succeeds {
     every item in result.items { @parts.has(item.part) }
   }
@@ -170,6 +179,8 @@ pub fn Catalog.resolve(self, asked: [Item]) -> Resolution {
     invariant every item in items { @is_finished(item.part, pending.items()) }
     invariant every step in substitutions { @is_finished(step.replaced.part, pending.items()) }
 
+    invariant every entry in pending.items() { @knows(entry.item.part) or asked.has(entry.item) }
+
     item = @take_deepest(edit pending)
     if @replacements.get(item.part) is some(kit) {
       prove every target: PartNumber {
@@ -177,6 +188,10 @@ pub fn Catalog.resolve(self, asked: [Item]) -> Resolution {
           == (if item.part == target { 1 } else { 0 }) + @units_in(kit, target)
       } by {
         kit_adds_up(self, item.part, kit.size, target)
+      }
+
+      prove every target: PartNumber {
+        item.quantity * @units_in(kit, target) <= @units_in(asked, target)
       }
 
       by = @scale(kit, item.quantity)
@@ -249,6 +264,10 @@ fn Catalog.take_deepest(self, edit pending: Heap<Pending>) -> Item {
     @is_queue(pending.items()) and @is_finished(result.part, pending.items())
   }
 
+  claim if fails {
+    @units_pending((old pending).items(), (old pending).items()[0].item.part) > Int.max_value()
+  }
+
   claim if succeeds { result.part == (old pending).items()[0].item.part }
   claim every entry in pending.items() { (old pending).items().has(entry) }
   claim if succeeds {
@@ -278,6 +297,10 @@ fn Catalog.take_deepest(self, edit pending: Heap<Pending>) -> Item {
 }
 
 fn Catalog.scale(self, kit: [Item], times: Quantity) -> List<Item> {
+  claim if fails {
+    any item in kit { times * @units_in(kit, item.part) > Int.max_value() }
+  }
+
   claim if succeeds { is_multiple(result, kit, times) }
   claim if succeeds {
     every target: PartNumber { @units_in(result, target) == times * @units_in(kit, target) }

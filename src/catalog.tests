@@ -73,6 +73,12 @@ test "a quantity that doesn't fit is refused" {
   expect catalog.resolve([item(each("X", "Y"), 1 << 62)]) fails TooLarge {}
 }
 
+test "the largest quantity that fits is supplied" {
+  catalog = catalog_with([("X", [item("A", 2)])])
+  expect catalog.resolve([item("X", (1 << 62) - 1), item("A")]).items
+    == [item("A", Int.max_value())]
+}
+
 test "a number that 2^60 chains lead to is followed once" {
   var replacements: List<(PartNumber, Kit)> = [("N60", [item("A")])]
   for level in 0..60 {

@@ -1,10 +1,15 @@
 // The terms that the claims about a catalog use, and the facts about chains that they need.
 part of catalog
 
+pub spec fn Catalog.knows(self, number: PartNumber) -> Bool {
+  @parts.has(number) or @replacements.has(number)
+}
+
 // How many of `target` one unit of `number` comes to, or passes through if `target` is an old
 // number: the quantities along each chain are multiplied, and the chains are added up.
 pub spec fn Catalog.units_of(self, number: PartNumber, target: PartNumber) -> Int {
   decreases (depth(@depths, number), 1, 0)
+  claim result >= 0
 
   own = if number == target { 1 } else { 0 }
   kit = @replacements.get(number) else return own
@@ -15,6 +20,7 @@ pub spec fn Catalog.units_of(self, number: PartNumber, target: PartNumber) -> In
 spec fn Catalog.units_in_first(self, number: PartNumber, count: Int, target: PartNumber) -> Int {
   require @replacements.has(number), 0 <= count <= @replacements[number].size
   decreases (depth(@depths, number), 0, count)
+  claim result >= 0
 
   if count == 0 { return 0 }
   item = @replacements[number][count - 1]
@@ -79,4 +85,10 @@ pub spec fn are_in_part_order(items: [Item]) -> Bool {
 // How many of `target` the customer takes away, which is none of an old number.
 pub spec fn Catalog.units_supplied(self, asked: [Item], target: PartNumber) -> Int {
   if @replacements.has(target) { 0 } else { @units_in(asked, target) }
+}
+
+// Every number is known, and no quantity along the way is too large to work out.
+pub spec fn Catalog.can_supply(self, asked: [Item]) -> Bool {
+  (every item in asked { @knows(item.part) })
+    and every number: PartNumber { @units_in(asked, number) <= Int.max_value() }
 }
