@@ -60,6 +60,7 @@ pub fn Catalog.new(
   take parts: Map<PartNumber, Part>,
   take replacements: Map<PartNumber, Kit>,
 ) -> Catalog {
+  claim if fails problem { problem.is_in(old parts, old replacements) }
   claim if succeeds {
     identical(result.parts, old parts) and identical(result.replacements, old replacements)
   }
@@ -83,6 +84,10 @@ pub fn Catalog.new(
 
 // Returns the depth of each old number, or fails if there's a loop.
 fn measure_chains(replacements: Map<PartNumber, Kit>) -> Map<PartNumber, Size> {
+  claim if fails problem {
+    problem is :replacement_loop(numbers) and is_loop(replacements, numbers)
+  }
+
   claim if succeeds {
     every number, _ in result { replacements.has(number) }
   }
@@ -96,7 +101,10 @@ fn measure_chains(replacements: Map<PartNumber, Kit>) -> Map<PartNumber, Size> {
 
   newest_first = match graph.dependency_order(replacements.keys(), edges) {
     :sorted(numbers) => numbers
-    :cycle(numbers) => fail Problem.replacement_loop(numbers)
+    :cycle(numbers) => {
+      if not forms_loop(replacements, numbers) { panic("a cycle follows the replacements") }
+      fail Problem.replacement_loop(numbers)
+    }
   }
 
   var depths = Map<PartNumber, Size>()
@@ -107,6 +115,19 @@ fn measure_chains(replacements: Map<PartNumber, Kit>) -> Map<PartNumber, Size> {
   }
 
   depths
+}
+
+// `dependency_order` makes no claims, so its cycle is checked before a catalog is refused for it.
+fn forms_loop(replacements: Map<PartNumber, Kit>, numbers: [PartNumber]) -> Bool {
+  claim result == is_loop(replacements, numbers)
+
+  last = numbers.last() else return false
+  for at, number in numbers {
+    kit = replacements.get(if at == 0 { last } else { numbers[at - 1] }) else return false
+    if not kit.any(item => item.part == number) { return false }
+  }
+
+  true
 }
 
 // A number and all that come after it on its chains, whether or not they're still current.

@@ -27,6 +27,14 @@ test "a loop through a kit is refused, and only its own numbers are named" {
   ]) fails :replacement_loop(["Y", "Z"])
 }
 
+test "a loop is named in the order of its replacements" {
+  expect catalog_with([
+    ("X", [item("Z")]),
+    ("Y", [item("X")]),
+    ("Z", [item("Y")]),
+  ]) fails :replacement_loop(["X", "Z", "Y"])
+}
+
 test "a chain that ends at an unknown number is refused" {
   expect catalog_with([("X", [item("Y")]), ("Y", [item("A"), item("Z")])]) fails :dead_end("Y", "Z")
 }

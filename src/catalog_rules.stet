@@ -1,6 +1,57 @@
 // The terms that the claims about a catalog use, and the facts about chains that they need.
 part of catalog
 
+spec fn is_replaced_by(
+  replacements: Map<PartNumber, Kit>,
+  number: PartNumber,
+  next: PartNumber,
+) -> Bool {
+  replacements.get(number) is some(kit) and any item in kit { item.part == next }
+}
+
+// Each number is replaced by the next, and the last by the first.
+pub spec fn is_loop(replacements: Map<PartNumber, Kit>, numbers: [PartNumber]) -> Bool {
+  last = numbers.last() else return false
+  is_replaced_by(replacements, last, numbers[0])
+    and every at in 1..numbers.size { is_replaced_by(replacements, numbers[at - 1], numbers[at]) }
+}
+
+// These parts and replacements really have the problem.
+pub spec fn Problem.is_in(
+  self,
+  parts: Map<PartNumber, Part>,
+  replacements: Map<PartNumber, Kit>,
+) -> Bool {
+  match self {
+    :unknown_part(_) => false
+    :current_and_replaced(number) => parts.has(number) and replacements.has(number)
+    :dead_end(replaced, missing) => is_replaced_by(replacements, replaced, missing)
+      and not parts.has(missing)
+      and not replacements.has(missing)
+    :replacement_loop(numbers) => is_loop(replacements, numbers)
+  }
+}
+
+// An accepted catalog has none of the problems that one can be refused for.
+pub proof fn has_no_problem(catalog: Catalog, problem: Problem) {
+  claim not problem.is_in(catalog.parts, catalog.replacements)
+
+  if problem is :replacement_loop(numbers) and is_loop(catalog.replacements, numbers) {
+    depth_falls(catalog, numbers, numbers.size - 1)
+  }
+}
+
+proof fn depth_falls(catalog: Catalog, chain: [PartNumber], end: Int) {
+  require 0 <= end < chain.size
+  require every at in 1..chain.size {
+    is_replaced_by(catalog.replacements, chain[at - 1], chain[at])
+  }
+
+  claim depth(catalog.depths, chain[end]) <= depth(catalog.depths, chain[0])
+
+  if end > 0 { depth_falls(catalog, chain, end - 1) }
+}
+
 pub spec fn Catalog.knows(self, number: PartNumber) -> Bool {
   @parts.has(number) or @replacements.has(number)
 }
