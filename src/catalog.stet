@@ -132,6 +132,11 @@ fn forms_loop(replacements: Map<PartNumber, Kit>, numbers: [PartNumber]) -> Bool
 
 // A number and all that come after it on its chains, whether or not they're still current.
 pub fn Catalog.numbers_from(self, start: PartNumber) -> Set<PartNumber> {
+  claim every number: PartNumber { result.has(number) == @leads_to(start, number) } by {
+    search_is_complete(self, result, start, number)
+    search_is_sound(self, result.keys(), start, result.size)
+  }
+
   graph.reachable([start], number => {
     kit = @replacements.get(number) else return []
     kit.map(item => item.part)

@@ -143,3 +143,73 @@ pub spec fn Catalog.can_supply(self, asked: [Item]) -> Bool {
   (every item in asked { @knows(item.part) })
     and every number: PartNumber { @units_in(asked, number) <= Int.max_value() }
 }
+
+// `target` is the number itself, or replaced it, directly or not.
+pub spec fn Catalog.leads_to(self, number: PartNumber, target: PartNumber) -> Bool {
+  decreases depth(@depths, number)
+
+  if number == target { return true }
+  kit = @replacements.get(number) else return false
+  any item in kit { @leads_to(item.part, target) }
+}
+
+proof fn chain_goes_on(catalog: Catalog, start: PartNumber, number: PartNumber, next: PartNumber) {
+  require is_replaced_by(catalog.replacements, number, next)
+  decreases depth(catalog.depths, start)
+  claim if catalog.leads_to(start, number) { catalog.leads_to(start, next) }
+
+  if catalog.replacements.get(start) is some(kit) {
+    prove every item in kit {
+      if catalog.leads_to(item.part, number) { catalog.leads_to(item.part, next) }
+    } by {
+      chain_goes_on(catalog, item.part, number, next)
+    }
+  }
+}
+
+// A search that follows every replacement misses nothing.
+proof fn search_is_complete(
+  catalog: Catalog,
+  found: Set<PartNumber>,
+  start: PartNumber,
+  target: PartNumber,
+) {
+  require found.has(start)
+  require every number, kit in catalog.replacements {
+    if found.has(number) {
+      every item in kit { found.has(item.part) }
+    }
+  }
+
+  decreases depth(catalog.depths, start)
+  claim if catalog.leads_to(start, target) { found.has(target) }
+
+  if catalog.replacements.get(start) is some(kit) {
+    prove every item in kit {
+      if catalog.leads_to(item.part, target) { found.has(target) }
+    } by {
+      search_is_complete(catalog, found, item.part, target)
+    }
+  }
+}
+
+// A search that only follows replacements stays on the chains.
+proof fn search_is_sound(catalog: Catalog, found: [PartNumber], start: PartNumber, count: Int) {
+  require 0 <= count <= found.size
+  require every at, number in found {
+    number == start
+      or any earlier in 0..at { is_replaced_by(catalog.replacements, found[earlier], number) }
+  }
+
+  claim every at in 0..count { catalog.leads_to(start, found[at]) }
+
+  if count > 0 {
+    search_is_sound(catalog, found, start, count - 1)
+    last = found[count - 1]
+    prove every at in 0..count - 1 {
+      if is_replaced_by(catalog.replacements, found[at], last) { catalog.leads_to(start, last) }
+    } by {
+      chain_goes_on(catalog, start, found[at], last)
+    }
+  }
+}
