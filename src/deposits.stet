@@ -1,7 +1,7 @@
 // Core charges, and the returned cores that cancel them.
 import ./amounts { Price, Quantity }
 import ./catalog { Catalog, Item, PartNumber, quantity_of }
-import ./matching { Pairing }
+import ./matching { Cores, Pairing }
 
 // The core charges on some units of a part. `amount` is for each unit.
 pub data Deposit { part: PartNumber, quantity: Quantity = 1, amount: Price }
@@ -51,6 +51,11 @@ pub spec fn Settlement.accounts_for_deposits(self, deposits: [Deposit]) -> Bool 
   }
 }
 
+// A core fits a deposit on its own number, or on any number that replaced it.
+pub spec fn Settlement.credits_only_fits(self, catalog: Catalog) -> Bool {
+  every credit in @credits { catalog.leads_to(credit.core, credit.cancels.part) }
+}
+
 pub spec fn cores_credited(credits: [Credit], number: PartNumber) -> Int {
   credits.sum(credit => if credit.core == number { credit.cancels.quantity } else { 0 })
 }
@@ -71,22 +76,69 @@ pub spec fn units_held(deposits: [Deposit], part: PartNumber, amount: Price) -> 
 pub fn settle(catalog: Catalog, deposits: [Deposit], cores: [Item]) -> Settlement {
   claim if succeeds { result.accounts_for_cores(cores) }
   claim if succeeds { result.accounts_for_deposits(deposits) }
+  claim if succeeds { result.credits_only_fits(catalog) }
 
   largest_first = deposits.sorted_by(deposit => -deposit.amount.units)
-  apply(choose_pairings(catalog, largest_first, cores), largest_first, cores)
+  candidates = find_fits(catalog, largest_first, cores)
+  pairings = matching.pair_off(candidates, largest_first.map(deposit => deposit.quantity))
+  apply(pairings, largest_first, cores)
 }
 
-// A core fits a deposit on its own number, or on any number that replaced it.
-fn choose_pairings(catalog: Catalog, deposits: [Deposit], cores: [Item]) -> List<Pairing> {
-  var positions = Map<PartNumber, List<Size>>()
-  for at, deposit in deposits { positions.get_or_insert(deposit.part, []).push(at) }
+// Lists the deposits that each core may cancel.
+fn find_fits(catalog: Catalog, deposits: [Deposit], cores: [Item]) -> List<Cores> {
+  claim result.size == cores.size and every at, candidate in result {
+    candidate.quantity == cores[at].quantity and every deposit: Size {
+      candidate.fits.has(deposit)
+        == (deposit < deposits.size and catalog.leads_to(cores[at].part, deposits[deposit].part))
+    }
+  }
 
-  candidates = cores.map(core => matching.Cores {
+  positions = positions_by_part(deposits)
+  cores.map(core => Cores {
     quantity: core.quantity,
-    fits: catalog.numbers_from(core.part).keys().flat_map(number => positions.get(number) else []),
+    fits: positions_of(positions, catalog.numbers_from(core.part)),
   })
+}
 
-  matching.pair_off(candidates, deposits.map(deposit => deposit.quantity))
+type Positions = Map<PartNumber, List<Size>>
+
+spec fn is_listed(positions: Positions, number: PartNumber, at: Size) -> Bool {
+  positions.get(number) is some(listed) and listed.has(at)
+}
+
+fn positions_by_part(deposits: [Deposit]) -> Positions {
+  claim every number: PartNumber {
+    every at: Size {
+      is_listed(result, number, at) == (at < deposits.size and deposits[at].part == number)
+    }
+  }
+
+  var positions: Positions = Map()
+  for done, deposit in deposits {
+    invariant every number: PartNumber {
+      every at: Size {
+        is_listed(positions, number, at) == (at < done and deposits[at].part == number)
+      }
+    }
+
+    positions.get_or_insert(deposit.part, []).push(done)
+  }
+
+  positions
+}
+
+fn positions_of(positions: Positions, numbers: Set<PartNumber>) -> List<Size> {
+  claim every at in result {
+    any number in numbers { is_listed(positions, number, at) }
+  }
+
+  claim every number in numbers {
+    every at: Size {
+      if is_listed(positions, number, at) { result.has(at) }
+    }
+  }
+
+  numbers.keys().flat_map(number => positions.get(number) else [])
 }
 
 // How much of an entry hasn't been paired off yet.
@@ -96,6 +148,10 @@ type Count = Int where it >= 0
 fn apply(pairings: [Pairing], deposits: [Deposit], cores: [Item]) -> Settlement {
   claim result.accounts_for_cores(cores)
   claim result.accounts_for_deposits(deposits)
+  claim result.credits.size == pairings.size and every at, credit in result.credits {
+    cores.get(pairings[at].core)?.part == credit.core
+      and deposits.get(pairings[at].deposit)?.part == credit.cancels.part
+  }
 
   var credits = List<Credit>()
   var cores_left = cores.map(core => Left { entry: core, count: core.quantity })

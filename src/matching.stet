@@ -12,8 +12,20 @@ pub data Pairing { core: Size, deposit: Size, quantity: Quantity }
 
 type Edge { from: Int, to: Int, capacity: u32, cost: u32 = 0 }
 
+// An edge from a core goes to a deposit that it fits.
+spec fn Edge.is_allowed(self, cores: [Cores]) -> Bool {
+  core = cores.get(@from) else return true
+  any deposit in core.fits { @to == cores.size + deposit }
+}
+
 // Pairs as many as possible. Where there's a choice, it prefers the earlier entries of both lists.
 pub fn pair_off(cores: [Cores], deposits: [Quantity]) -> List<Pairing> {
+  claim if succeeds {
+    every pairing in result {
+      pairing.core < cores.size and cores[pairing.core].fits.has(pairing.deposit)
+    }
+  }
+
   var core_count: u32 = 0
   for core in cores {
     core_count = u32.of(i128(core_count) + core.quantity) else fail TooLarge {}
@@ -26,14 +38,20 @@ pub fn pair_off(cores: [Cores], deposits: [Quantity]) -> List<Pairing> {
 
   var edges = List<Edge>()
   for at, core in cores {
+    invariant every edge in edges { edge.is_allowed(cores) }
+
     capacity = u32(core.quantity)
     edges.push(Edge { from: source, to: at, capacity, cost: u32(at) })
     for deposit in core.fits {
+      invariant every edge in edges { edge.is_allowed(cores) }
+
       edges.push(Edge { from: at, to: first_deposit + deposit, capacity })
     }
   }
 
   for at, quantity in deposits {
+    invariant every edge in edges { edge.is_allowed(cores) }
+
     // No more of a deposit can be canceled than there are cores.
     capacity = u32(min(quantity, Int(core_count)))
     edges.push(Edge { from: first_deposit + at, to: sink, capacity, cost: u32(at) })
