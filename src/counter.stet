@@ -91,6 +91,7 @@ pub fn Dealer.quote(self, order: Order) -> Ticket {
   }
 
   claim if succeeds { result.cores.credits_only_fits(@catalog) }
+  claim if succeeds { result.cores.misses_no_refund(@catalog) }
 
   claim if succeeds { result.account == order.account }
   claim if succeeds { result.adds_up() and result.totals.freight == order.freight }

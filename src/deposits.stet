@@ -56,6 +56,13 @@ pub spec fn Settlement.credits_only_fits(self, catalog: Catalog) -> Bool {
   every credit in @credits { catalog.leads_to(credit.core, credit.cancels.part) }
 }
 
+// No core earns nothing while a deposit that it fits stays open.
+pub spec fn Settlement.misses_no_refund(self, catalog: Catalog) -> Bool {
+  every core in @uncredited_cores {
+    every deposit in @open_deposits { not catalog.leads_to(core.part, deposit.part) }
+  }
+}
+
 pub spec fn cores_credited(credits: [Credit], number: PartNumber) -> Int {
   credits.sum(credit => if credit.core == number { credit.cancels.quantity } else { 0 })
 }
@@ -77,11 +84,12 @@ pub fn settle(catalog: Catalog, deposits: [Deposit], cores: [Item]) -> Settlemen
   claim if succeeds { result.accounts_for_cores(cores) }
   claim if succeeds { result.accounts_for_deposits(deposits) }
   claim if succeeds { result.credits_only_fits(catalog) }
+  claim if succeeds { result.misses_no_refund(catalog) }
 
   largest_first = deposits.sorted_by(deposit => -deposit.amount.units)
   candidates = find_fits(catalog, largest_first, cores)
   pairings = matching.pair_off(candidates, largest_first.map(deposit => deposit.quantity))
-  apply(pairings, largest_first, cores)
+  apply(pairings, largest_first, cores, candidates)
 }
 
 // Lists the deposits that each core may cancel.
@@ -145,12 +153,29 @@ fn positions_of(positions: Positions, numbers: Set<PartNumber>) -> List<Size> {
 type Left<T> { entry: T, count: Count }
 type Count = Int where it >= 0
 
-fn apply(pairings: [Pairing], deposits: [Deposit], cores: [Item]) -> Settlement {
+// Nothing is proved about how much the flow pairs off, so this panics if it's too much or too
+// little.
+fn apply(
+  pairings: [Pairing],
+  deposits: [Deposit],
+  cores: [Item],
+  candidates: [Cores],
+) -> Settlement {
   claim result.accounts_for_cores(cores)
   claim result.accounts_for_deposits(deposits)
   claim result.credits.size == pairings.size and every at, credit in result.credits {
     cores.get(pairings[at].core)?.part == credit.core
       and deposits.get(pairings[at].deposit)?.part == credit.cancels.part
+  }
+
+  claim every core in result.uncredited_cores {
+    every deposit in result.open_deposits {
+      any at, candidate in candidates {
+        cores.get(at)?.part == core.part and any other, held in deposits {
+          held.part == deposit.part and not candidate.fits.has(other)
+        }
+      }
+    }
   }
 
   var credits = List<Credit>()
@@ -179,11 +204,31 @@ fn apply(pairings: [Pairing], deposits: [Deposit], cores: [Item]) -> Settlement 
     })
   }
 
+  if has_pair_left(candidates, cores_left, deposits_left) {
+    panic("as many cores as possible are paired")
+  }
+
   Settlement {
     credits,
     uncredited_cores: remaining_cores(cores_left),
     open_deposits: remaining_deposits(deposits_left),
   }
+}
+
+fn has_pair_left(candidates: [Cores], cores: [Left<Item>], deposits: [Left<Deposit>]) -> Bool {
+  claim if not result {
+    every at, core in cores {
+      if core.count > 0 {
+        at < candidates.size and every fit in candidates[at].fits { deposits.get(fit)?.count == 0 }
+      }
+    }
+  }
+
+  for at, core in cores {
+    if core.count > 0 and candidates[at].fits.any(fit => deposits[fit].count > 0) { return true }
+  }
+
+  false
 }
 
 spec fn cores_in(cores: [Left<Item>], number: PartNumber) -> Int {
@@ -196,6 +241,9 @@ spec fn units_in(deposits: [Left<Deposit>], part: PartNumber, amount: Price) -> 
 
 fn remaining_cores(cores: [Left<Item>]) -> List<Item> {
   claim every number: PartNumber { quantity_of(result, number) == cores_in(cores, number) }
+  claim every core in result {
+    any left in cores { left.count > 0 and left.entry.part == core.part }
+  }
 
   var remaining = List<Item>()
   for left in cores {
@@ -210,6 +258,10 @@ fn remaining_deposits(deposits: [Left<Deposit>]) -> List<Deposit> {
     every amount: Price {
       units_held(result, part, amount) == units_in(deposits, part, amount)
     }
+  }
+
+  claim every deposit in result {
+    any left in deposits { left.count > 0 and left.entry.part == deposit.part }
   }
 
   var remaining = List<Deposit>()

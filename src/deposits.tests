@@ -62,3 +62,49 @@ test "of two equal deposits, the earlier is canceled" {
   expect settled([deposit("B", 20), deposit("A", 20)], [core("OLD")]).open_deposits
     == [deposit("A", 20)]
 }
+
+test "of two cores that fit the last deposit, the earlier is credited" {
+  cores = each([core("OLD"), core("A")], [core("A"), core("OLD")])
+  expect settled([deposit("A", 50)], cores).uncredited_cores == [cores[1]]
+}
+
+// What each core fits in the catalog of `settled`, written out by hand.
+table Number | text: PartNumber | fits: Str {
+  older      | "OLDER"          | "OLDER OLD A B"
+  kit        | "OLD"            | "OLD A B"
+  a          | "A"              | "A"
+  b          | "B"              | "B"
+  gone       | "GONE"           | "GONE"
+}
+
+type Few = Int where 1 <= it <= 2
+type Dollars = Int where 0 <= it <= 5
+type Returned { number: Number, quantity: Few }
+type Held { number: Number, quantity: Few, dollars: Dollars }
+
+// Tries every deposit, and no deposit, for each single core.
+fn best_refund(cores: [Number], deposits: [Held], open_units: [Int]) -> Int {
+  number = cores.first() else return 0
+  var best = best_refund(cores[1..], deposits, open_units)
+  for at, held in deposits {
+    if open_units[at] == 0 or not number.fits.words().has(held.number.text) { continue }
+    var rest = copy open_units
+    rest[at] -= 1
+    best = max(best, held.dollars + best_refund(cores[1..], deposits, rest))
+  }
+
+  best
+}
+
+test "no search finds a larger refund" (returned: [Returned; 3], held: [Held; 4]) {
+  settlement = settled(
+    held.map(
+      entry => deposit(entry.number.text, amounts.Money.units(entry.dollars * 100), entry.quantity)
+    ),
+    returned.map(entry => core(entry.number.text, entry.quantity)),
+  )
+
+  singles = returned.flat_map(entry => List.filled(entry.quantity, entry.number))
+  expect total_value(settlement.credits.map(given => given.cancels)).units
+    == 100 * best_refund(singles, held, held.map(entry => Int(entry.quantity)))
+}
