@@ -1,0 +1,56 @@
+// The terms that the claims about cores and deposits use.
+part of deposits
+
+pub spec fn value_in_cents(deposits: [Deposit]) -> Int {
+  deposits.sum(deposit => deposit.amount.units * deposit.quantity)
+}
+
+spec fn Deposit.is_for(self, part: PartNumber, amount: Price) -> Bool {
+  @part == part and @amount == amount
+}
+
+// Each core that was handed in cancels exactly one deposit, or is listed as uncredited.
+pub spec fn Settlement.accounts_for_cores(self, cores: [Item]) -> Bool {
+  every number: PartNumber {
+    cores_credited(@credits, number) + quantity_of(@uncredited_cores, number)
+      == quantity_of(cores, number)
+  }
+}
+
+// Each deposit is refunded once, or stays open. Either way, it keeps its amount.
+pub spec fn Settlement.accounts_for_deposits(self, deposits: [Deposit]) -> Bool {
+  every part: PartNumber {
+    every amount: Price {
+      units_refunded(@credits, part, amount) + units_held(@open_deposits, part, amount)
+        == units_held(deposits, part, amount)
+    }
+  }
+}
+
+// A core fits a deposit on its own number, or on any number that replaced it.
+pub spec fn Settlement.credits_only_fits(self, catalog: Catalog) -> Bool {
+  every credit in @credits { catalog.leads_to(credit.core, credit.cancels.part) }
+}
+
+// No core earns nothing while a deposit that it fits stays open.
+pub spec fn Settlement.misses_no_refund(self, catalog: Catalog) -> Bool {
+  every core in @uncredited_cores {
+    every deposit in @open_deposits { not catalog.leads_to(core.part, deposit.part) }
+  }
+}
+
+pub spec fn cores_credited(credits: [Credit], number: PartNumber) -> Int {
+  credits.sum(credit => if credit.core == number { credit.cancels.quantity } else { 0 })
+}
+
+pub spec fn units_refunded(credits: [Credit], part: PartNumber, amount: Price) -> Int {
+  credits.sum(credit => if credit.cancels.is_for(part, amount) {
+    credit.cancels.quantity
+  } else {
+    0
+  })
+}
+
+pub spec fn units_held(deposits: [Deposit], part: PartNumber, amount: Price) -> Int {
+  deposits.sum(deposit => if deposit.is_for(part, amount) { deposit.quantity } else { 0 })
+}
