@@ -54,3 +54,22 @@ pub spec fn units_refunded(credits: [Credit], part: PartNumber, amount: Price) -
 pub spec fn units_held(deposits: [Deposit], part: PartNumber, amount: Price) -> Int {
   deposits.sum(deposit => if deposit.is_for(part, amount) { deposit.quantity } else { 0 })
 }
+
+// The flow can count these cores, and has room for an edge from each entry to every deposit.
+pub spec fn can_settle(deposit_entries: Int, cores: [Item]) -> Bool {
+  cores.sum(core => core.quantity) < (1 << 32)
+    and (cores.size + 1) * (deposit_entries + 1) < (1 << 30)
+}
+
+proof fn each_deposit_counts_once(deposits: [Deposit], numbers: [PartNumber]) {
+  require every at, number in numbers {
+    every earlier in 0..at { numbers[earlier] != number }
+  }
+
+  claim numbers.sum(number => deposits.count(deposit => deposit.part == number))
+    == deposits.count(deposit => numbers.has(deposit.part))
+
+  if not numbers.is_empty() {
+    each_deposit_counts_once(deposits, numbers[..numbers.size - 1])
+  }
+}

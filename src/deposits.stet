@@ -29,6 +29,7 @@ pub fn total_value(deposits: [Deposit]) -> Price {
 
 // Cancels the deposits that refund the most for these cores.
 pub fn settle(catalog: Catalog, deposits: [Deposit], cores: [Item]) -> Settlement {
+  claim if can_settle(deposits.size, cores) { succeeds }
   claim if succeeds { result.accounts_for_cores(cores) }
   claim if succeeds { result.accounts_for_deposits(deposits) }
   claim if succeeds { result.credits_only_fits(catalog) }
@@ -42,6 +43,7 @@ pub fn settle(catalog: Catalog, deposits: [Deposit], cores: [Item]) -> Settlemen
 
 // Lists the deposits that each core may cancel.
 fn find_fits(catalog: Catalog, deposits: [Deposit], cores: [Item]) -> List<Cores> {
+  claim every candidate in result { candidate.fits.size <= deposits.size }
   claim result.size == cores.size and every at, candidate in result {
     candidate.quantity == cores[at].quantity and every deposit: Size {
       candidate.fits.has(deposit)
@@ -50,6 +52,12 @@ fn find_fits(catalog: Catalog, deposits: [Deposit], cores: [Item]) -> List<Cores
   }
 
   positions = positions_by_part(deposits)
+  prove every numbers: Set<PartNumber> {
+    numbers.keys().sum(number => count_listed(positions, number)) <= deposits.size
+  } by {
+    each_deposit_counts_once(deposits, numbers.keys())
+  }
+
   cores.map(core => Cores {
     quantity: core.quantity,
     fits: positions_of(positions, catalog.numbers_from(core.part)),
@@ -62,7 +70,15 @@ spec fn is_listed(positions: Positions, number: PartNumber, at: Size) -> Bool {
   positions.get(number) is some(listed) and listed.has(at)
 }
 
+spec fn count_listed(positions: Positions, number: PartNumber) -> Int {
+  positions.get(number)?.size else 0
+}
+
 fn positions_by_part(deposits: [Deposit]) -> Positions {
+  claim every number: PartNumber {
+    count_listed(result, number) == deposits.count(deposit => deposit.part == number)
+  }
+
   claim every number: PartNumber {
     every at: Size {
       is_listed(result, number, at) == (at < deposits.size and deposits[at].part == number)
@@ -71,6 +87,10 @@ fn positions_by_part(deposits: [Deposit]) -> Positions {
 
   var positions: Positions = Map()
   for done, deposit in deposits {
+    invariant every number: PartNumber {
+      count_listed(positions, number) == deposits[..done].count(held => held.part == number)
+    }
+
     invariant every number: PartNumber {
       every at: Size {
         is_listed(positions, number, at) == (at < done and deposits[at].part == number)
@@ -84,6 +104,7 @@ fn positions_by_part(deposits: [Deposit]) -> Positions {
 }
 
 fn positions_of(positions: Positions, numbers: Set<PartNumber>) -> List<Size> {
+  claim result.size == numbers.keys().sum(number => count_listed(positions, number))
   claim every at in result {
     any number in numbers { is_listed(positions, number, at) }
   }
