@@ -90,6 +90,12 @@ pub fn Dealer.quote(self, order: Order) -> Ticket {
     )
   }
 
+  // The dealer never pays back more than was deposited.
+  claim if succeeds {
+    result.totals.core_credits.units
+      <= deposits.value_in_cents(order.open_deposits) + result.totals.core_charges.units
+  }
+
   claim if succeeds { result.cores.credits_only_fits(@catalog) }
   claim if succeeds { result.cores.misses_no_refund(@catalog) }
 
@@ -200,6 +206,13 @@ fn Dealer.deposits_on(self, items: [Item]) -> List<Deposit> {
     @catalog.parts.get(deposit.part)?.core_charge == deposit.amount
   }
 
+  claim result.size <= items.size
+  claim every part: PartNumber {
+    every amount: Price {
+      deposits.units_held(result, part, amount) == @units_charged(items, part, amount)
+    }
+  }
+
   var charged = List<Deposit>()
   for item in items {
     amount = @catalog.parts[item.part].core_charge
@@ -213,6 +226,14 @@ fn Dealer.deposits_on(self, items: [Item]) -> List<Deposit> {
 
 // Cores may cancel the deposits from earlier tickets, and those on the items that are sold now.
 fn Dealer.all_deposits(self, earlier: [Deposit], items: [Item]) -> List<Deposit> {
+  // The claims of `quote` call this, so here is what it has to hold.
+  claim every part: PartNumber {
+    every amount: Price {
+      deposits.units_held(result, part, amount)
+        == deposits.units_held(earlier, part, amount) + @units_charged(items, part, amount)
+    }
+  }
+
   earlier + @deposits_on(items)
 }
 

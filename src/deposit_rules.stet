@@ -5,6 +5,10 @@ pub spec fn value_in_cents(deposits: [Deposit]) -> Int {
   deposits.sum(deposit => deposit.amount.units * deposit.quantity)
 }
 
+pub spec fn refund_in_cents(credits: [Credit]) -> Int {
+  value_in_cents(credits.map(credit => credit.cancels))
+}
+
 spec fn Deposit.is_for(self, part: PartNumber, amount: Price) -> Bool {
   @part == part and @amount == amount
 }

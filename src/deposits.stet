@@ -32,6 +32,7 @@ pub fn settle(catalog: Catalog, deposits: [Deposit], cores: [Item]) -> Settlemen
   claim if can_settle(deposits.size, cores) { succeeds }
   claim if succeeds { result.accounts_for_cores(cores) }
   claim if succeeds { result.accounts_for_deposits(deposits) }
+  claim if succeeds { refund_in_cents(result.credits) <= value_in_cents(deposits) }
   claim if succeeds { result.credits_only_fits(catalog) }
   claim if succeeds { result.misses_no_refund(catalog) }
 
@@ -132,6 +133,7 @@ fn apply(
 ) -> Settlement {
   claim result.accounts_for_cores(cores)
   claim result.accounts_for_deposits(deposits)
+  claim refund_in_cents(result.credits) <= value_in_cents(deposits)
   claim result.credits.size == pairings.size and every at, credit in result.credits {
     cores.get(pairings[at].core)?.part == credit.core
       and deposits.get(pairings[at].deposit)?.part == credit.cancels.part
@@ -161,6 +163,10 @@ fn apply(
           == units_held(deposits, part, amount)
       }
     }
+
+    invariant refund_in_cents(credits)
+        + deposits_left.sum(left => left.entry.amount.units * left.count)
+      == value_in_cents(deposits)
 
     edit core = cores_left[pairing.core]
     edit deposit = deposits_left[pairing.deposit]

@@ -36,8 +36,7 @@ pub spec fn has_one_line_per_part(lines: [Line]) -> Bool {
 pub spec fn Ticket.adds_up(self) -> Bool {
   @totals.parts == @lines.sum(line => line.amount)
     and @totals.core_charges.units == @lines.sum(line => line.core_charge.units * line.quantity)
-    and @totals.core_credits.units
-      == deposits.value_in_cents(@cores.credits.map(credit => credit.cancels))
+    and @totals.core_credits.units == deposits.refund_in_cents(@cores.credits)
     and @totals.due
       == @totals.parts + @totals.freight + @totals.tax + @totals.core_charges - @totals.core_credits
 }
@@ -50,6 +49,15 @@ spec fn Dealer.core_cents(self, items: [Item]) -> Int {
       0
     }
   })
+}
+
+// How many deposits of this amount the items add for a part.
+spec fn Dealer.units_charged(self, items: [Item], part: PartNumber, amount: Price) -> Int {
+  if amount > 0 and @catalog.parts.get(part)?.core_charge == amount {
+    catalog.quantity_of(items, part)
+  } else {
+    0
+  }
 }
 
 spec fn Dealer.retail_cents(self, items: [Item]) -> Int {
