@@ -61,6 +61,25 @@ pub UnknownAccount is Shown {
 }
 
 pub fn Dealer.quote(self, order: Order) -> Ticket {
+  // An order is refused only for its account, by one of these steps, or for too large an amount.
+  claim succeeds
+    == (@serves(order.account)
+      and @catalog.resolve(order.items) returns resolution
+      and deposits.settle(
+        @catalog,
+        @all_deposits(order.open_deposits, resolution.items),
+        order.cores,
+      ) returns cores
+      and @has_retail_prices(resolution.items)
+      and @charges_cents(resolution.items, order.account, order.freight) <= Int.max_value()
+      and deposits.refund_in_cents(cores.credits) <= Int.max_value())
+
+  // A refusal names something that's in the order, and really is unknown.
+  claim if fails UnknownAccount { name } { order.account == name and not @accounts.has(name) }
+  claim if fails catalog.Problem.unknown_part(number) {
+    not @catalog.knows(number) and any item in order.items { item.part == number }
+  }
+
   // The lines are fairly priced, and are just what the order's numbers come to.
   claim if succeeds {
     every line in result.lines { @is_fair(line) }
@@ -115,9 +134,12 @@ pub fn Dealer.quote(self, order: Order) -> Ticket {
   }
 
   claim if succeeds {
-    is_exempt = order.account is some(name) and @accounts[name].tax_exempt
     result.totals.tax.units
-      == if is_exempt { 0 } else { @tax.cents_on(result.totals.parts, order.freight) }
+      == if @is_exempt(order.account) {
+        0
+      } else {
+        @tax.cents_on(result.totals.parts.units, order.freight)
+      }
   }
 
   account = @find_account(order.account)
@@ -127,25 +149,33 @@ pub fn Dealer.quote(self, order: Order) -> Ticket {
     deposits.settle(@catalog, @all_deposits(order.open_deposits, resolution.items), order.cores)
 
   parts = amounts.total(lines, line => line.amount)
-  tax = if account?.tax_exempt == true { 0 } else { @tax.on(parts, order.freight) }
+  prove parts.units == @parts_cents(resolution.items, @agreement_of(order.account))
+  tax: Price = if account?.tax_exempt == true { 0 } else { @tax.on(parts, order.freight) }
   core_charges = deposits.total_value(@deposits_on(resolution.items))
   core_credits = deposits.total_value(cores.credits.map(credit => credit.cancels))
-  charges = amounts.total([parts, order.freight, tax, core_charges], charge => charge)
+  prove parts.units + order.freight.units + tax.units + core_charges.units
+    == @charges_cents(resolution.items, order.account, order.freight)
 
   Ticket {
     account: order.account,
     substitutions: resolution.substitutions,
     lines,
     cores,
-    totals: Totals {
-      parts,
-      freight: order.freight,
-      tax,
-      core_charges,
-      core_credits,
-      due: charges - core_credits,
-    },
+    totals: add_up(parts, order.freight, tax, core_charges, core_credits),
   }
+}
+
+fn add_up(
+  parts: Price,
+  freight: Price,
+  tax: Price,
+  core_charges: Price,
+  core_credits: Price,
+) -> Totals {
+  claim fails == (parts.units + freight.units + tax.units + core_charges.units > Int.max_value())
+
+  charges = amounts.add(amounts.add(parts, freight), amounts.add(tax, core_charges))
+  Totals { parts, freight, tax, core_charges, core_credits, due: charges - core_credits }
 }
 
 // A misspelled account is refused, since treating it as retail would overcharge the customer.
@@ -156,6 +186,15 @@ fn Dealer.find_account(self, name: Text?) -> read Account? {
 }
 
 fn Dealer.price_lines(self, items: [Item], account: read Account?) -> List<Line> {
+  claim if succeeds { @has_retail_prices(items) }
+  claim if fails {
+    not @has_retail_prices(items) or @parts_cents(items, account?.agreement) > Int.max_value()
+  }
+
+  claim if succeeds {
+    result.sum(line => line.amount.units) == @parts_cents(items, account?.agreement)
+  }
+
   claim if succeeds {
     result.size == items.size and every at, line in result { line.part == items[at].part }
   }
@@ -234,10 +273,18 @@ fn Dealer.all_deposits(self, earlier: [Deposit], items: [Item]) -> List<Deposit>
     }
   }
 
+  claim deposits.value_in_cents(result) == deposits.value_in_cents(earlier) + @core_cents(items)
+  claim result.size <= earlier.size + items.size
+
   earlier + @deposits_on(items)
 }
 
 // Tax is rounded once for the whole ticket. Deposits are refundable, so they aren't taxed.
 fn Tax.on(self, parts: Price, freight: Price) -> Price {
+  claim if succeeds { result.units == @cents_on(parts.units, freight) }
+  claim if fails {
+    parts.units + freight.units + @cents_on(parts.units, freight) > Int.max_value()
+  }
+
   amounts.percent_of(if @on_freight { amounts.add(parts, freight) } else { parts }, @rate)
 }

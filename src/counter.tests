@@ -80,6 +80,15 @@ test "an unknown account or part is refused, and so is a total that doesn't fit"
   expect dealer.quote(Order { items: [item("PUMP", 1 << 60)] }) fails amounts.TooLarge {}
 }
 
+test "a total is refused only when it's a cent too large" {
+  dealer = sample_dealer()
+  most: Price = Money.units(Int.max_value())
+  order = Order { items: [item("PUMP")], freight: most - 205 }
+  expect dealer.quote(order).totals.due == most
+  expect dealer.quote(Order { ..order, account: "garage" }).totals.due == most - 16.50
+  expect dealer.quote(Order { ..order, freight: order.freight + 0.01 }) fails amounts.TooLarge {}
+}
+
 table Number | text: PartNumber {
   old_number | "OLD"
   pump       | "PUMP"

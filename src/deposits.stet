@@ -20,6 +20,7 @@ pub data Settlement {
 pub fn Deposit.value(self) -> Price { amounts.multiply(@amount, @quantity) }
 
 pub fn total_value(deposits: [Deposit]) -> Price {
+  claim fails == (value_in_cents(deposits) > Int.max_value())
   claim if succeeds { result.units == value_in_cents(deposits) }
 
   var total: Price = 0

@@ -1,4 +1,4 @@
-// The terms that the claims about a ticket use, and the rule that compares two tickets.
+// The terms that the claims about a ticket use, and the rules that follow from them.
 part of counter
 
 // The line sells a current part between its floor and retail, with the catalog's core charge.
@@ -9,6 +9,16 @@ pub spec fn Dealer.is_fair(self, line: Line) -> Bool {
     and part.cost <= line.price.charged <= line.price.retail
     and keeps_margin(line.price.charged.units, part.cost, @pricing.required_margin(part))
     and line.amount == line.price.charged * line.quantity
+}
+
+// A retail customer needs no account.
+spec fn Dealer.serves(self, account: Text?) -> Bool {
+  name = account else return true
+  @accounts.has(name)
+}
+
+spec fn Dealer.is_exempt(self, account: Text?) -> Bool {
+  account is some(name) and @accounts.has(name) and @accounts[name].tax_exempt
 }
 
 spec fn Dealer.agreement_of(self, account: Text?) -> Agreement? {
@@ -76,8 +86,62 @@ spec fn Dealer.is_within_retail(self, lines: [Line], items: [Item], is_retail: B
   cents <= @retail_cents(items) and if is_retail { cents == @retail_cents(items) }
 }
 
-spec fn Tax.cents_on(self, parts: Price, freight: Price) -> Int {
-  share_in_cents(parts.units + (if @on_freight { freight.units } else { 0 }), @rate)
+spec fn Tax.cents_on(self, parts_cents: Int, freight: Price) -> Int {
+  share_in_cents(parts_cents + (if @on_freight { freight.units } else { 0 }), @rate)
+}
+
+spec fn Dealer.parts_cents(self, items: [Item], agreement: Agreement?) -> Int {
+  items.sum(item => {
+    if @catalog.parts.get(item.part) is some(part) {
+      @pricing.charged_cents(part, agreement) * item.quantity
+    } else {
+      0
+    }
+  })
+}
+
+// What an order comes to before its core credits, if `items` are its current parts.
+spec fn Dealer.charges_cents(self, items: [Item], account: Text?, freight: Price) -> Int {
+  parts = @parts_cents(items, @agreement_of(account))
+  tax = if @is_exempt(account) { 0 } else { @tax.cents_on(parts, freight) }
+  parts + freight.units + tax + @core_cents(items)
+}
+
+// Each line shows its retail price, so that has to fit even if the customer pays less.
+spec fn Dealer.has_retail_prices(self, items: [Item]) -> Bool {
+  every item in items {
+    @catalog.parts.get(item.part) is some(part) and @pricing.retail_cents(part) <= Int.max_value()
+  }
+}
+
+// An order for known numbers is priced, unless something in it is too large to work out.
+pub proof fn good_order_is_priced(dealer: Dealer, order: Order) {
+  require dealer.serves(order.account), dealer.catalog.can_supply(order.items)
+  claim if dealer.quote(order) fails {
+    items = dealer.catalog.resolve(order.items).items
+    not deposits.can_settle(order.open_deposits.size + items.size, order.cores)
+      or not dealer.has_retail_prices(items)
+      or dealer.charges_cents(items, order.account, order.freight) > Int.max_value()
+      or deposits.value_in_cents(order.open_deposits) + dealer.core_cents(items) > Int.max_value()
+  }
+}
+
+// An order that's priced at retail is refused with an account only if there's no such account.
+pub proof fn trade_is_never_turned_away(dealer: Dealer, order: Order) {
+  claim if dealer.quote(Order { ..order, account: none }) returns _ and dealer.quote(order) fails {
+    not dealer.serves(order.account)
+  }
+
+  if dealer.catalog.resolve(order.items) returns resolution {
+    trade_charges_are_no_more(dealer, resolution.items, order.account, order.freight)
+  }
+}
+
+proof fn trade_charges_are_no_more(dealer: Dealer, items: [Item], account: Text?, freight: Price) {
+  claim dealer.charges_cents(items, account, freight) <= dealer.charges_cents(items, none, freight)
+
+  prove 0 <= dealer.parts_cents(items, dealer.agreement_of(account))
+  prove dealer.parts_cents(items, dealer.agreement_of(account)) <= dealer.parts_cents(items, none)
 }
 
 // No account makes an order dearer, or makes any difference to its cores.
