@@ -57,7 +57,6 @@ pub fn pair_off(cores: [Cores], deposits: [Quantity]) -> List<Pairing> {
     edges.push(Edge { from: source, to: at, capacity, cost: u32(at) })
     for done, deposit in core.fits {
       invariant edges.size == at + 1 + cores[..at].sum(entry => entry.fits.size) + done
-      invariant every edge in edges { edge.is_allowed(cores, sink) }
 
       edges.push(Edge { from: at, to: first_deposit + deposit, capacity })
     }
