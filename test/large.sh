@@ -23,3 +23,15 @@ awk 'BEGIN {
 # There are 2,002 units at 15.00 plus tax, and two deposits of 5.00 stay open.
 "$PROGRAM" dealer.json order.json > ticket
 grep -q 'Total due  *33043\.00$' ticket || { tail -n 12 ticket; exit 1; }
+
+# Nothing is sold, so each core is checked for a missed refund, and only the oldest number earns one.
+sed 's/"items": \[[^]]*\]/"open_deposits": [{"part": "P0", "amount": 5}]/' order.json > return.json
+"$PROGRAM" dealer.json return.json > ticket
+grep -q 'Refund due  *5\.00$' ticket || { head -n 12 ticket; exit 1; }
+[ "$(grep -c '^  1 x P' ticket)" = 1999 ] || { echo "expected 1,999 uncredited cores"; exit 1; }
+
+# The chain is closed into a loop of 200,000 numbers.
+sed 's/"part": "P0"/"part": "OLD1"/' dealer.json > looped.json
+code=0
+"$PROGRAM" looped.json order.json > ticket 2> err || code=$?
+[ "$code" = 1 ] && grep -q 'form a loop' err || { head -c 200 err; exit 1; }
