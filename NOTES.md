@@ -13,6 +13,10 @@
 5. My core charge is the catalog's, with no markup or discount.
 6. Each core that I hand in cancels at most one deposit, and no deposit is refunded twice.
 7. My ticket adds up to the cent.
+8. My trade price is the one that I agreed for that category, unless the floor or the retail price overrides it, and then the ticket says so.
+9. My core cancels only a deposit that it fits, and isn't turned away while such a deposit stays open.
+10. My ticket shows each substitution that was made, and no other.
+11. A good catalog or order isn't refused, and my trade account can order whatever a retail customer can.
 
 ## Other rules
 - Part numbers, categories and account names match exactly, including their case.
@@ -25,4 +29,5 @@
 - A core that fits no open deposit earns nothing, and is listed on the ticket, even if its number is unknown.
 - Of two equal deposits, the earlier is canceled first. Of two cores that fit the last deposit, the earlier is credited.
 - A refund is the deposit that was paid, even if the catalog's core charge has changed since.
-- An order is refused if a quantity or an amount in cents doesn't fit in 63 bits, or if it returns 2^32 cores or more.
+- An order is refused if a quantity doesn't fit in 63 bits, or in cents, a part's retail price, the total before core credits, or those credits. An agreed price that doesn't fit is capped at retail.
+- An order is refused if it returns 2^32 cores or more. It may be if (its entries for cores + 1) × (its lines + its entries for open deposits + 1) reaches 2^30.
