@@ -192,6 +192,14 @@ fn apply(
 }
 
 fn has_pair_left(candidates: [Cores], cores: [Left<Item>], deposits: [Left<Deposit>]) -> Bool {
+  claim if result {
+    any at, candidate in candidates {
+      cores.get(at) is some(core)
+        and core.count > 0
+        and any fit in candidate.fits { deposits.get(fit) is some(deposit) and deposit.count > 0 }
+    }
+  }
+
   claim if not result {
     every at, core in cores {
       if core.count > 0 {
