@@ -19,4 +19,38 @@ test "the README's example prices an exchange" {
 }
 END
 
+cat > src/caller.stet <<'END'
+import parts/counter { Account, Dealer, Order, Tax, UnknownAccount }
+import parts/counter/amounts { TooLarge }
+import parts/counter/catalog { Catalog, Item, Part, Problem }
+import parts/counter/deposits { Deposit }
+import parts/counter/formats
+import parts/counter/pricing { Agreement, Band, Policy }
+
+test "a caller can build a dealer, use each step alone and tell the refusals apart" {
+  part = Part { description: "Pump", cost: 100, core_charge: 40 }
+  pump = Item { part: "PUMP" }
+  agreement = Agreement { terms: :off_retail(10) }
+  dealer = Dealer {
+    catalog: Catalog(Map.of_pairs([("PUMP", part)]), Map.of_pairs([("OLD", [pump])])),
+    pricing: Policy { bands: [Band { from_cost: 0, markup: 50 }] },
+    tax: Tax { rate: 10 },
+    accounts: Map.of_pairs([("garage", Account { agreement })]),
+  }
+
+  expect dealer.catalog.resolve([Item { part: "OLD" }]).items == [pump]
+  expect dealer.pricing.unit_price(part, agreement).charged == 135
+
+  deposit = Deposit { part: "PUMP", amount: 40 }
+  expect deposits.settle(dealer.catalog, [deposit], [pump]).credits[0].cancels == deposit
+
+  ticket = dealer.quote(formats.read_order(`{"items": [{"part": "OLD"}]}`))
+  expect formats.ticket_json(ticket).contains(`"due":205.00`)
+
+  expect dealer.quote(Order { account: "X" }) fails UnknownAccount { name: "X" }
+  expect dealer.quote(Order { items: [Item { part: "X" }] }) fails Problem.unknown_part("X")
+  expect dealer.quote(Order { items: [Item { ..pump, quantity: 1 << 60 }] }) fails TooLarge {}
+}
+END
+
 stet test src
