@@ -3,6 +3,10 @@
 # replacements.
 set -eu
 
+scratch=$(mktemp -d)
+trap 'rm -rf "$scratch"' EXIT
+cd "$scratch"
+
 awk 'BEGIN {
   count = 200000
   printf "{\"pricing\": {\"bands\": [{\"from_cost\": 0, \"markup\": 50}]}, \"tax\": {\"rate\": 10},\n"

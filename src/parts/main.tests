@@ -1,11 +1,11 @@
 // These tests run the real main on a simulated machine.
+import counter { Order, Ticket }
 import json
 import server/scenarios { CommandResult, run_command, write_file }
-import ./counter { Order, Ticket }
-import ./samples { item }
+import ../../samples { item }
 
-const dealer: [u8] = embed "../examples/dealer.json"
-const order: [u8] = embed "../examples/order.json"
+const dealer: [u8] = embed "../../examples/dealer.json"
+const order: [u8] = embed "../../examples/order.json"
 
 fn with_examples(scene: fn()) {
   scenarios.run(main, autostart: false, () => {

@@ -1,4 +1,7 @@
 // The library's entry point: a dealer turns an order into a ticket.
+
+pub module
+
 part ticket_rules
 
 import json { Json }
@@ -60,7 +63,8 @@ pub UnknownAccount is Shown {
   fn text(self) -> Text { "there's no trade account named {@name}" }
 }
 
-pub fn Dealer.quote(self, order: Order) -> Ticket {
+pub fn Dealer.quote(self, order: Order) -> Ticket
+    fails UnknownAccount | catalog.Problem | amounts.TooLarge {
   // An order is refused only for its account, by one of these steps, or for too large an amount.
   claim succeeds
     == (@serves(order.account)

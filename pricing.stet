@@ -1,4 +1,7 @@
 // What one unit of a part sells for. Core charges aren't part of that price.
+
+pub module
+
 import ./amounts { Percent, Price, TooLarge, share_in_cents }
 import ./catalog { Part }
 
@@ -80,7 +83,7 @@ pub spec fn Policy.retail_cents(self, part: Part) -> Int {
 }
 
 // The floor applies here too. Otherwise it could lift a trade price above retail.
-pub fn Policy.retail_price(self, part: Part) -> Price {
+pub fn Policy.retail_price(self, part: Part) -> Price fails TooLarge {
   claim fails == (@retail_cents(part) > Int.max_value())
   claim if succeeds { result.units == @retail_cents(part) }
   claim if succeeds {
@@ -150,7 +153,7 @@ pub spec fn Policy.has_true_basis(
 }
 
 // A retail customer has no agreement.
-pub fn Policy.unit_price(self, part: Part, agreement: read Agreement?) -> UnitPrice {
+pub fn Policy.unit_price(self, part: Part, agreement: read Agreement?) -> UnitPrice fails TooLarge {
   // Whatever has a retail price has a trade price too.
   claim fails == (@retail_cents(part) > Int.max_value())
   claim never panics

@@ -1,5 +1,8 @@
 // Dealers, orders and tickets as JSON. Unknown names are refused, since a misspelled
 // "margin_floor" or "core_charge" would otherwise count as 0.
+
+pub module
+
 import json { Json }
 import ./catalog { Catalog, Kit, Part, PartNumber }
 import ./counter { Account, Dealer, Order, Tax, Ticket }
@@ -15,7 +18,7 @@ data DealerFile {
 
 DealerFile is Json
 
-pub fn read_dealer(source: [u8]) -> Dealer {
+pub fn read_dealer(source: [u8]) -> Dealer fails json.Error | catalog.Problem {
   file = json.decode_strict<DealerFile>(source)
   Dealer {
     catalog: Catalog(file.parts, file.replacements),
@@ -25,6 +28,6 @@ pub fn read_dealer(source: [u8]) -> Dealer {
   }
 }
 
-pub fn read_order(source: [u8]) -> Order { json.decode_strict<Order>(source) }
+pub fn read_order(source: [u8]) -> Order fails json.Error { json.decode_strict<Order>(source) }
 
 pub fn ticket_json(ticket: Ticket) -> Text { json.encode(ticket) }

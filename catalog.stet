@@ -1,4 +1,7 @@
 // The parts that are sold today, and the old numbers that they replaced.
+
+pub module
+
 part catalog_rules
 
 import graph
@@ -59,7 +62,7 @@ fn depth(depths: Map<PartNumber, Size>, number: PartNumber) -> Size { depths.get
 pub fn Catalog.new(
   take parts: Map<PartNumber, Part>,
   take replacements: Map<PartNumber, Kit>,
-) -> Catalog {
+) -> Catalog fails Problem {
   claim if fails problem { problem.is_in(old parts, old replacements) }
   claim if succeeds {
     identical(result.parts, old parts) and identical(result.replacements, old replacements)
@@ -153,7 +156,7 @@ pub data Resolution {
 }
 
 // Follows the replacements of what was asked for, down to current parts.
-pub fn Catalog.resolve(self, asked: [Item]) -> Resolution {
+pub fn Catalog.resolve(self, asked: [Item]) -> Resolution fails Problem | TooLarge {
   claim if @can_supply(asked) { succeeds }
   claim if succeeds {
     every item in asked { @knows(item.part) }

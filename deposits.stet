@@ -1,4 +1,7 @@
 // Core charges, and the returned cores that cancel them.
+
+pub module
+
 part deposit_rules
 
 import ./amounts { Price, Quantity }
@@ -17,9 +20,9 @@ pub data Settlement {
   open_deposits: List<Deposit>,
 }
 
-pub fn Deposit.value(self) -> Price { amounts.multiply(@amount, @quantity) }
+pub fn Deposit.value(self) -> Price fails amounts.TooLarge { amounts.multiply(@amount, @quantity) }
 
-pub fn total_value(deposits: [Deposit]) -> Price {
+pub fn total_value(deposits: [Deposit]) -> Price fails amounts.TooLarge {
   claim fails == (value_in_cents(deposits) > Int.max_value())
   claim if succeeds { result.units == value_in_cents(deposits) }
 
@@ -29,7 +32,8 @@ pub fn total_value(deposits: [Deposit]) -> Price {
 }
 
 // Cancels the deposits that refund the most for these cores.
-pub fn settle(catalog: Catalog, deposits: [Deposit], cores: [Item]) -> Settlement {
+pub fn settle(catalog: Catalog, deposits: [Deposit], cores: [Item]) -> Settlement
+    fails amounts.TooLarge {
   claim if can_settle(deposits.size, cores) { succeeds }
   claim if succeeds { result.accounts_for_cores(cores) }
   claim if succeeds { result.accounts_for_deposits(deposits) }

@@ -1,10 +1,10 @@
 // A command that drives the library: it reads a dealer and an order, and prints the ticket.
 import cli
+import counter { Dealer }
+import formats
 import io
+import printing
 import system
-import ./counter { Dealer }
-import ./formats
-import ./printing
 
 // Prices an order for car parts, and prints its ticket.
 data Options {

@@ -1,4 +1,4 @@
-const example: [u8] = embed "../examples/dealer.json"
+const example: [u8] = embed "examples/dealer.json"
 
 // What's wrong with the example dealer after an edit.
 fn refusal(original: Str, edited: Str) -> Text {

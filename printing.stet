@@ -1,4 +1,7 @@
 // A ticket as plain text, for the customer.
+
+pub module
+
 import printf
 import unicode
 import ./amounts { Money }
@@ -11,7 +14,7 @@ type Row = List<Text>
 
 const headings: Row = ["Qty", "Part", "Description", "Retail", "Each", "Amount"]
 
-pub fn ticket_text(ticket: Ticket) -> Text {
+pub fn ticket_text(ticket: Ticket) -> Text fails amounts.TooLarge {
   customer = if ticket.account is some(name) { "trade account {name}" } else { "retail" }
   "Parts ticket: {printf.replace_control_chars(customer)}\n"
     + section("Substitutions", ticket.substitutions.map(substitution_text))
