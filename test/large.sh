@@ -34,6 +34,28 @@ sed 's/"items": \[[^]]*\]/"open_deposits": [{"part": "P0", "amount": 5}]/' order
 grep -q 'Refund due  *5\.00$' ticket || { head -n 12 ticket; exit 1; }
 [ "$(grep -c '^  1 x P' ticket)" = 1999 ] || { echo "expected 1,999 uncredited cores"; exit 1; }
 
+# Settles $1 entries for cores, which take turns at the numbers in $2, against as many deposits on
+# P0, which take turns at the amounts in $3. That takes a second or two, and should refund $4.
+expect_refund() {
+  awk -v count="$1" -v numbers="$2" -v amounts="$3" 'BEGIN {
+    number_count = split(numbers, number)
+    amount_count = split(amounts, amount)
+    printf "{\"cores\": ["
+    for (i = 0; i < count; i++)
+      printf "%s{\"part\": \"%s\"}\n", (i ? "," : ""), number[1 + i % number_count]
+    printf "], \"open_deposits\": ["
+    for (i = 0; i < count; i++)
+      printf "%s{\"part\": \"P0\", \"amount\": %s}\n", (i ? "," : ""), amount[1 + i % amount_count]
+    print "]}"
+  }' > repeats.json
+
+  timeout 30 "$PROGRAM" dealer.json repeats.json > ticket || { echo "no ticket for: $*"; exit 1; }
+  grep -q "Refund due  *$4\$" ticket || { tail -n 12 ticket; exit 1; }
+}
+
+# Each unit of one part was scanned by itself.
+expect_refund 10000 P0 5 50000.00
+
 # The chain is closed into a loop of 200,000 numbers.
 sed 's/"part": "P0"/"part": "OLD1"/' dealer.json > looped.json
 code=0
