@@ -59,10 +59,15 @@ pub spec fn units_held(deposits: [Deposit], part: PartNumber, amount: Price) -> 
   deposits.sum(deposit => if deposit.is_for(part, amount) { deposit.quantity } else { 0 })
 }
 
-// The flow can count these cores, and has room for an edge from each entry to every deposit.
-pub spec fn can_settle(deposit_entries: Int, cores: [Item]) -> Bool {
+// The flow can count these cores, and has room for an edge for each entry, and one from each core's
+// number to each deposit's. So repeating a number costs only its entry.
+pub spec fn can_settle(deposits: [Deposit], cores: [Item]) -> Bool {
   cores.sum(core => core.quantity) < (1 << 32)
-    and (cores.size + 1) * (deposit_entries + 1) < (1 << 30)
+    and cores.size + deposits.size + number_pairs(deposits, cores) + 2 <= (1 << 30)
+}
+
+spec fn number_pairs(deposits: [Deposit], cores: [Item]) -> Int {
+  Set.of(cores.map(core => core.part)).size * Set.of(deposits.map(deposit => deposit.part)).size
 }
 
 proof fn each_deposit_counts_once(deposits: [Deposit], numbers: [PartNumber]) {

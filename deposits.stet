@@ -34,7 +34,7 @@ pub fn total_value(deposits: [Deposit]) -> Price fails amounts.TooLarge {
 // Cancels the deposits that refund the most for these cores.
 pub fn settle(catalog: Catalog, deposits: [Deposit], cores: [Item]) -> Settlement
     fails amounts.TooLarge {
-  claim if can_settle(deposits.size, cores) { succeeds }
+  claim if can_settle(deposits, cores) { succeeds }
   claim if succeeds { result.accounts_for_cores(cores) }
   claim if succeeds { result.accounts_for_deposits(deposits) }
   claim if succeeds { refund_in_cents(result.credits) <= value_in_cents(deposits) }

@@ -119,7 +119,7 @@ pub proof fn good_order_is_priced(dealer: Dealer, order: Order) {
   require dealer.serves(order.account), dealer.catalog.can_supply(order.items)
   claim if dealer.quote(order) fails {
     items = dealer.catalog.resolve(order.items).items
-    not deposits.can_settle(order.open_deposits.size + items.size, order.cores)
+    not deposits.can_settle(dealer.all_deposits(order.open_deposits, items), order.cores)
       or not dealer.has_retail_prices(items)
       or dealer.charges_cents(items, order.account, order.freight) > Int.max_value()
       or deposits.value_in_cents(order.open_deposits) + dealer.core_cents(items) > Int.max_value()

@@ -56,6 +56,10 @@ expect_refund() {
 # Each unit of one part was scanned by itself.
 expect_refund 10000 P0 5 50000.00
 
+# No two neighbors are alike, and two thirds of the cores start a long chain. They earn the
+# deposits of 6.00 and 7.00.
+expect_refund 30000 'OLD1 P1 OLD2' '5 6 7' 130000.00
+
 # The chain is closed into a loop of 200,000 numbers.
 sed 's/"part": "P0"/"part": "OLD1"/' dealer.json > looped.json
 code=0
