@@ -30,4 +30,4 @@
 - Of two equal deposits, the earlier is canceled first. Of two cores that fit the last deposit, the earlier is credited.
 - A refund is the deposit that was paid, even if the catalog's core charge has changed since.
 - An order is refused if a quantity doesn't fit in 63 bits, or in cents, a part's retail price, the total before core credits, or those credits. An agreed price that doesn't fit is capped at retail.
-- An order is refused if it returns 2^32 cores or more. It may be if (its entries for cores + 1) × (its lines + its entries for open deposits + 1) reaches 2^30.
+- An order is refused if it returns 2^32 cores or more. It may be if its entries for cores and deposits, plus its cores' different numbers × its deposits' different numbers, come to more than 2^30 − 2.

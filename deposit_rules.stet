@@ -69,16 +69,3 @@ pub spec fn can_settle(deposits: [Deposit], cores: [Item]) -> Bool {
 spec fn number_pairs(deposits: [Deposit], cores: [Item]) -> Int {
   Set.of(cores.map(core => core.part)).size * Set.of(deposits.map(deposit => deposit.part)).size
 }
-
-proof fn each_deposit_counts_once(deposits: [Deposit], numbers: [PartNumber]) {
-  require every at, number in numbers {
-    every earlier in 0..at { numbers[earlier] != number }
-  }
-
-  claim numbers.sum(number => deposits.count(deposit => deposit.part == number))
-    == deposits.count(deposit => numbers.has(deposit.part))
-
-  if not numbers.is_empty() {
-    each_deposit_counts_once(deposits, numbers[..numbers.size - 1])
-  }
-}

@@ -6,7 +6,7 @@ part deposit_rules
 
 import ./amounts { Price, Quantity }
 import ./catalog { Catalog, Item, PartNumber, quantity_of }
-import ./matching { Cores, Pairing }
+import ./matching { Fit, Pairing }
 
 // The core charges on some units of a part. `amount` is for each unit.
 pub data Deposit { part: PartNumber, quantity: Quantity = 1, amount: Price }
@@ -42,100 +42,62 @@ pub fn settle(catalog: Catalog, deposits: [Deposit], cores: [Item]) -> Settlemen
   claim if succeeds { result.misses_no_refund(catalog) }
 
   largest_first = deposits.sorted_by(deposit => -deposit.amount.units)
-  candidates = find_fits(catalog, largest_first, cores)
-  pairings = matching.pair_off(candidates, largest_first.map(deposit => deposit.quantity))
-  apply(pairings, largest_first, cores, candidates)
+  held = largest_first.map(deposit => Item { part: deposit.part, quantity: deposit.quantity })
+  fits = find_fits(catalog, deposits, cores)
+  settlement = apply(matching.pair_off(cores, held, fits), largest_first, cores)
+
+  // Nothing is proved about how much the flow pairs off.
+  if settlement.has_pair_left(fits) { panic("as many cores as possible are paired") }
+  settlement
 }
 
-// Lists the deposits that each core may cancel.
-fn find_fits(catalog: Catalog, deposits: [Deposit], cores: [Item]) -> List<Cores> {
-  claim every candidate in result { candidate.fits.size <= deposits.size }
-  claim result.size == cores.size and every at, candidate in result {
-    candidate.quantity == cores[at].quantity and every deposit: Size {
-      candidate.fits.has(deposit)
-        == (deposit < deposits.size and catalog.leads_to(cores[at].part, deposits[deposit].part))
+// Lists which of the cores' numbers fit which of the deposits', once each.
+fn find_fits(catalog: Catalog, deposits: [Deposit], cores: [Item]) -> List<Fit> {
+  claim result.size <= number_pairs(deposits, cores)
+  claim every fit in result { catalog.leads_to(fit.core, fit.deposit) }
+  claim every core in cores {
+    every deposit in deposits {
+      if catalog.leads_to(core.part, deposit.part) {
+        result.has(Fit { core: core.part, deposit: deposit.part })
+      }
     }
   }
 
-  positions = positions_by_part(deposits)
-  prove every numbers: Set<PartNumber> {
-    numbers.keys().sum(number => count_listed(positions, number)) <= deposits.size
-  } by {
-    each_deposit_counts_once(deposits, numbers.keys())
-  }
+  returned = Set.of(cores.map(core => core.part)).keys()
+  held = Set.of(deposits.map(deposit => deposit.part))
 
-  cores.map(core => Cores {
-    quantity: core.quantity,
-    fits: positions_of(positions, catalog.numbers_from(core.part)),
-  })
-}
-
-type Positions = Map<PartNumber, List<Size>>
-
-spec fn is_listed(positions: Positions, number: PartNumber, at: Size) -> Bool {
-  positions.get(number) is some(listed) and listed.has(at)
-}
-
-spec fn count_listed(positions: Positions, number: PartNumber) -> Int {
-  positions.get(number)?.size else 0
-}
-
-fn positions_by_part(deposits: [Deposit]) -> Positions {
-  claim every number: PartNumber {
-    count_listed(result, number) == deposits.count(deposit => deposit.part == number)
-  }
-
-  claim every number: PartNumber {
-    every at: Size {
-      is_listed(result, number, at) == (at < deposits.size and deposits[at].part == number)
-    }
-  }
-
-  var positions: Positions = Map()
-  for done, deposit in deposits {
-    invariant every number: PartNumber {
-      count_listed(positions, number) == deposits[..done].count(held => held.part == number)
-    }
-
-    invariant every number: PartNumber {
-      every at: Size {
-        is_listed(positions, number, at) == (at < done and deposits[at].part == number)
+  var fits = List<Fit>()
+  for at, core in returned {
+    invariant fits.size <= at * held.size
+    invariant every fit in fits { catalog.leads_to(fit.core, fit.deposit) }
+    invariant every done in returned[..at] {
+      every deposit in held {
+        if catalog.leads_to(done, deposit) { fits.has(Fit { core: done, deposit }) }
       }
     }
 
-    positions.get_or_insert(deposit.part, []).push(done)
+    fits += fits_of(catalog, core, held)
   }
 
-  positions
+  fits
 }
 
-fn positions_of(positions: Positions, numbers: Set<PartNumber>) -> List<Size> {
-  claim result.size == numbers.keys().sum(number => count_listed(positions, number))
-  claim every at in result {
-    any number in numbers { is_listed(positions, number, at) }
+fn fits_of(catalog: Catalog, core: PartNumber, held: Set<PartNumber>) -> List<Fit> {
+  claim result.size <= held.size
+  claim every fit in result { catalog.leads_to(fit.core, fit.deposit) }
+  claim every deposit in held {
+    if catalog.leads_to(core, deposit) { result.has(Fit { core, deposit }) }
   }
 
-  claim every number in numbers {
-    every at: Size {
-      if is_listed(positions, number, at) { result.has(at) }
-    }
-  }
-
-  numbers.keys().flat_map(number => positions.get(number) else [])
+  catalog.numbers_from(core).intersection(held).keys().map(deposit => Fit { core, deposit })
 }
 
 // How much of an entry hasn't been paired off yet.
 type Left<T> { entry: T, count: Count }
 type Count = Int where it >= 0
 
-// Nothing is proved about how much the flow pairs off, so this panics if it's too much or too
-// little.
-fn apply(
-  pairings: [Pairing],
-  deposits: [Deposit],
-  cores: [Item],
-  candidates: [Cores],
-) -> Settlement {
+// Panics if the pairings use more of an entry than there is.
+fn apply(pairings: [Pairing], deposits: [Deposit], cores: [Item]) -> Settlement {
   claim result.accounts_for_cores(cores)
   claim result.accounts_for_deposits(deposits)
   claim refund_in_cents(result.credits) <= value_in_cents(deposits)
@@ -144,14 +106,12 @@ fn apply(
       and deposits.get(pairings[at].deposit)?.part == credit.cancels.part
   }
 
-  claim every core in result.uncredited_cores {
-    every deposit in result.open_deposits {
-      any at, candidate in candidates {
-        cores.get(at)?.part == core.part and any other, held in deposits {
-          held.part == deposit.part and not candidate.fits.has(other)
-        }
-      }
-    }
+  claim every spare in result.uncredited_cores {
+    any core in cores { core.part == spare.part }
+  }
+
+  claim every open in result.open_deposits {
+    any deposit in deposits { deposit.part == open.part }
   }
 
   var credits = List<Credit>()
@@ -184,10 +144,6 @@ fn apply(
     })
   }
 
-  if has_pair_left(candidates, cores_left, deposits_left) {
-    panic("as many cores as possible are paired")
-  }
-
   Settlement {
     credits,
     uncredited_cores: remaining_cores(cores_left),
@@ -195,28 +151,15 @@ fn apply(
   }
 }
 
-fn has_pair_left(candidates: [Cores], cores: [Left<Item>], deposits: [Left<Deposit>]) -> Bool {
-  claim if result {
-    any at, candidate in candidates {
-      cores.get(at) is some(core)
-        and core.count > 0
-        and any fit in candidate.fits { deposits.get(fit) is some(deposit) and deposit.count > 0 }
-    }
+fn Settlement.has_pair_left(self, fits: [Fit]) -> Bool {
+  claim result == any fit in fits {
+    (any core in @uncredited_cores { core.part == fit.core })
+      and any deposit in @open_deposits { deposit.part == fit.deposit }
   }
 
-  claim if not result {
-    every at, core in cores {
-      if core.count > 0 {
-        at < candidates.size and every fit in candidates[at].fits { deposits.get(fit)?.count == 0 }
-      }
-    }
-  }
-
-  for at, core in cores {
-    if core.count > 0 and candidates[at].fits.any(fit => deposits[fit].count > 0) { return true }
-  }
-
-  false
+  spare = Set.of(@uncredited_cores.map(core => core.part))
+  open = Set.of(@open_deposits.map(deposit => deposit.part))
+  fits.any(fit => spare.has(fit.core) and open.has(fit.deposit))
 }
 
 spec fn cores_in(cores: [Left<Item>], number: PartNumber) -> Int {

@@ -68,6 +68,21 @@ test "of two cores that fit the last deposit, the earlier is credited" {
   expect settled([deposit("A", 50)], cores).uncredited_cores == [cores[1]]
 }
 
+test "a repeated number's entries are each used in their own turn" {
+  deposits = [deposit("A", 20, 2), deposit("A", 50, 3)]
+  expect settled(deposits, [core("A", 2), core("OLD"), core("A", 3), core("OLD")]).uncredited_cores
+    == [core("A"), core("OLD")]
+  expect settled(deposits, [core("A", 2), core("A", 2)]) == Settlement {
+    credits: [
+      credit("A", deposit("A", 50, 2)),
+      credit("A", deposit("A", 50)),
+      credit("A", deposit("A", 20)),
+    ],
+    uncredited_cores: [],
+    open_deposits: [deposit("A", 20)],
+  }
+}
+
 // What each core fits in the catalog of `settled`, written out by hand.
 table Number | text: PartNumber | fits: Str {
   older      | "OLDER"          | "OLDER OLD A B"

@@ -1,73 +1,143 @@
-// Pairs off returned cores with deposits, by their positions in two lists.
+// Pairs off returned cores with deposits.
 //
 // Giving each core the first deposit that it fits could turn away a later core that fits only that
-// one, so this is solved as a flow from the cores to the deposits.
+// one, so this is solved as a flow from the cores to the deposits. Its nodes are part numbers, and
+// not entries, or a number that's repeated in both lists would need an edge for each pair of them.
 import graph
 import ./amounts { Quantity, TooLarge }
+import ./catalog { Item, PartNumber }
 
-// `fits` has the positions of the deposits that these cores may cancel.
-pub data Cores { quantity: Quantity, fits: List<Size> }
+// A core of one number may cancel a deposit on the other.
+pub data Fit { core: PartNumber, deposit: PartNumber }
 
+// `core` and `deposit` are positions in their lists.
 pub data Pairing { core: Size, deposit: Size, quantity: Quantity }
 
-type Edge { from: Int, to: Int, capacity: u32, cost: u32 = 0 }
-
-// The edge joins two of the nodes, and if it's from a core, it goes to a deposit that the core
-// fits.
-spec fn Edge.is_allowed(self, cores: [Cores], last_node: Int) -> Bool {
-  if not (0 <= @from <= last_node and 0 <= @to <= last_node) { return false }
-  core = cores.get(@from) else return true
-  any deposit in core.fits { @to == cores.size + deposit }
+pub spec fn Pairing.is_allowed(self, cores: [Item], deposits: [Item], fits: [Fit]) -> Bool {
+  @core < cores.size and @deposit < deposits.size and any fit in fits {
+    fit.core == cores[@core].part and fit.deposit == deposits[@deposit].part
+  }
 }
 
 // Pairs as many as possible. Where there's a choice, it prefers the earlier entries of both lists.
-pub fn pair_off(cores: [Cores], deposits: [Quantity]) -> List<Pairing> {
-  spec is_countable = cores.sum(core => core.quantity) < (1 << 32)
-  spec network_size = cores.size + deposits.size + max(cores.sum(core => core.fits.size), 2)
-
-  proved require every core in cores {
-    every deposit in core.fits { deposit < deposits.size }
+// Each fit has to be between numbers that are in those lists.
+pub fn pair_off(cores: [Item], deposits: [Item], fits: [Fit]) -> List<Pairing> {
+  claim succeeds == has_room(cores, deposits, fits)
+  claim if succeeds {
+    every pairing in result { pairing.is_allowed(cores, deposits, fits) }
   }
 
-  claim succeeds == (is_countable and network_size <= (1 << 30))
-  claim if succeeds {
-    every pairing in result {
-      pairing.core < cores.size and cores[pairing.core].fits.has(pairing.deposit)
+  var returned = Queues(cores), held = Queues(deposits)
+  counts = count_pairs(returned, held, fits)
+
+  var pairings = List<Pairing>()
+  for at, fit in fits {
+    invariant returned.entries == cores and held.entries == deposits
+    invariant every pairing in pairings { pairing.is_allowed(cores, deposits, fits) }
+
+    var left = Int(counts[at])
+    while left > 0 {
+      invariant returned.entries == cores and held.entries == deposits
+      invariant every pairing in pairings { pairing.is_allowed(cores, deposits, fits) }
+
+      core = returned.first(fit.core)
+      deposit = held.first(fit.deposit)
+      quantity = min(left, min(core.quantity, deposit.quantity))
+      pairings.push(Pairing { core: core.at, deposit: deposit.at, quantity })
+      returned.remove(fit.core, quantity)
+      held.remove(fit.deposit, quantity)
+      left -= quantity
     }
   }
 
+  pairings.sorted_by(pairing => pairing.core)
+}
+
+// A flow counts in 32 bits, and its network has at most 2^30 nodes and as many edges.
+pub spec fn has_room(cores: [Item], deposits: [Item], fits: [Fit]) -> Bool {
+  cores.sum(core => core.quantity) < (1 << 32)
+    and cores.size + deposits.size + max(fits.size, 2) <= (1 << 30)
+}
+
+// The units of one entry that haven't been paired yet.
+type Unpaired { at: Size, quantity: Quantity }
+
+// What's left of each number's entries, earliest first.
+type Queues { entries: [Item], by_number: Map<PartNumber, Deque<Unpaired>> }
+  claim every number, queue in @by_number {
+    every unpaired in queue.items() { @entries.get(unpaired.at)?.part == number }
+  }
+
+fn Queues.new(entries: [Item]) -> Queues {
+  claim result.entries == entries
+
+  var by_number = Map<PartNumber, Deque<Unpaired>>()
+  for at, entry in entries {
+    edit queue = by_number.get_or_insert(entry.part, Deque())
+    queue.push_back(Unpaired { at, quantity: entry.quantity })
+  }
+
+  Queues { entries, by_number }
+}
+
+fn Queues.first(self, number: PartNumber) -> Unpaired {
+  claim result.at < @entries.size and @entries[result.at].part == number
+
+  @by_number[number][0]
+}
+
+// Removes units from the number's first entry, which has to have that many.
+fn Queues.remove(edit self, number: PartNumber, quantity: Quantity) {
+  claim @entries == old @entries
+
+  edit queue = @by_number[number]
+  if queue[0].quantity == quantity { queue.pop_front() } else { queue[0].quantity -= quantity }
+}
+
+type Edge { from: Int, to: Int, capacity: u32, cost: u32 = 0 }
+
+// How many pairs to make for each fit.
+fn count_pairs(cores: Queues, deposits: Queues, fits: [Fit]) -> List<u32> {
+  claim succeeds == has_room(cores.entries, deposits.entries, fits)
+
   var core_count: u32 = 0
-  for at, core in cores {
-    invariant core_count == cores[..at].sum(entry => entry.quantity)
+  for at, core in cores.entries {
+    invariant core_count == cores.entries[..at].sum(entry => entry.quantity)
 
     core_count = u32.of(i128(core_count) + core.quantity) else fail TooLarge {}
   }
 
-  // The nodes are the cores, the deposits, the source and the sink, in that order.
-  first_deposit = cores.size
-  source = first_deposit + deposits.size
+  // The nodes are the cores, the deposits, the source and the sink, in that order. All of a
+  // number's entries use the node of its first.
+  first_deposit = cores.entries.size
+  source = first_deposit + deposits.entries.size
   sink = source + 1
 
   var edges = List<Edge>()
-  for at, core in cores {
-    invariant edges.size == at + cores[..at].sum(entry => entry.fits.size)
-    invariant every edge in edges { edge.is_allowed(cores, sink) }
+  for at, fit in fits {
+    invariant edges.size == at
+    invariant every edge in edges { 0 <= edge.from <= sink and 0 <= edge.to <= sink }
 
-    capacity = u32(core.quantity)
-    edges.push(Edge { from: source, to: at, capacity, cost: u32(at) })
-    for done, deposit in core.fits {
-      invariant edges.size == at + 1 + cores[..at].sum(entry => entry.fits.size) + done
-
-      edges.push(Edge { from: at, to: first_deposit + deposit, capacity })
-    }
+    to = first_deposit + deposits.first(fit.deposit).at
+    edges.push(Edge { from: cores.first(fit.core).at, to, capacity: core_count })
   }
 
-  for at, quantity in deposits {
-    invariant every edge in edges { edge.is_allowed(cores, sink) }
+  for at, core in cores.entries {
+    invariant edges.size == fits.size + at
+    invariant every edge in edges { 0 <= edge.from <= sink and 0 <= edge.to <= sink }
+
+    capacity = u32(core.quantity)
+    edges.push(Edge { from: source, to: cores.first(core.part).at, capacity, cost: u32(at) })
+  }
+
+  for at, deposit in deposits.entries {
+    invariant edges.size == fits.size + cores.entries.size + at
+    invariant every edge in edges { 0 <= edge.from <= sink and 0 <= edge.to <= sink }
 
     // No more of a deposit can be canceled than there are cores.
-    capacity = u32(min(quantity, Int(core_count)))
-    edges.push(Edge { from: first_deposit + at, to: sink, capacity, cost: u32(at) })
+    capacity = u32(min(deposit.quantity, Int(core_count)))
+    from = first_deposit + deposits.first(deposit.part).at
+    edges.push(Edge { from, to: sink, capacity, cost: u32(at) })
   }
 
   network = graph.Network.from_edges(sink + 1, edges.map(edge => (edge.from, edge.to)))
@@ -80,12 +150,5 @@ pub fn pair_off(cores: [Cores], deposits: [Quantity]) -> List<Pairing> {
     core_count,
   )
 
-  var pairings = List<Pairing>()
-  for at, edge in edges {
-    if edge.from < first_deposit and Quantity.of(flow.edge_flows[at]) is some(quantity) {
-      pairings.push(Pairing { core: edge.from, deposit: edge.to - first_deposit, quantity })
-    }
-  }
-
-  pairings
+  copy flow.edge_flows[..fits.size]
 }
