@@ -1,10 +1,12 @@
 // The terms that the claims about a ticket use, and the rules that follow from them.
 part of counter
 
-// The line sells a current part between its floor and retail, with the catalog's core charge.
+// The line sells a current part between its floor and retail, with the catalog's description and
+// core charge.
 pub spec fn Dealer.is_fair(self, line: Line) -> Bool {
   part = @catalog.parts.get(line.part) else return false
-  line.core_charge == part.core_charge
+  line.description == part.description
+    and line.core_charge == part.core_charge
     and line.price.retail.units == @pricing.retail_cents(part)
     and part.cost <= line.price.charged <= line.price.retail
     and keeps_margin(line.price.charged.units, part.cost, @pricing.required_margin(part))
