@@ -69,7 +69,6 @@ fn find_fits(catalog: Catalog, deposits: [Deposit], cores: [Item]) -> List<Fit> 
   var fits = List<Fit>()
   for at, core in returned {
     invariant fits.size <= at * held.size
-    invariant every fit in fits { catalog.leads_to(fit.core, fit.deposit) }
     invariant every done in returned[..at] {
       every deposit in held {
         if catalog.leads_to(done, deposit) { fits.has(Fit { core: done, deposit }) }

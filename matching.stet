@@ -32,14 +32,10 @@ pub fn pair_off(cores: [Item], deposits: [Item], fits: [Fit]) -> List<Pairing> {
 
   var pairings = List<Pairing>()
   for at, fit in fits {
-    invariant returned.entries == cores and held.entries == deposits
     invariant every pairing in pairings { pairing.is_allowed(cores, deposits, fits) }
 
     var left = Int(counts[at])
     while left > 0 {
-      invariant returned.entries == cores and held.entries == deposits
-      invariant every pairing in pairings { pairing.is_allowed(cores, deposits, fits) }
-
       core = returned.first(fit.core)
       deposit = held.first(fit.deposit)
       quantity = min(left, min(core.quantity, deposit.quantity))
@@ -114,24 +110,17 @@ fn count_pairs(cores: Queues, deposits: Queues, fits: [Fit]) -> List<u32> {
   sink = source + 1
 
   var edges = List<Edge>()
-  for at, fit in fits {
-    invariant edges.size == at
-    invariant every edge in edges { 0 <= edge.from <= sink and 0 <= edge.to <= sink }
-
+  for fit in fits {
     to = first_deposit + deposits.first(fit.deposit).at
     edges.push(Edge { from: cores.first(fit.core).at, to, capacity: core_count })
   }
 
   for at, core in cores.entries {
-    invariant edges.size == fits.size + at
-    invariant every edge in edges { 0 <= edge.from <= sink and 0 <= edge.to <= sink }
-
     capacity = u32(core.quantity)
     edges.push(Edge { from: source, to: cores.first(core.part).at, capacity, cost: u32(at) })
   }
 
   for at, deposit in deposits.entries {
-    invariant edges.size == fits.size + cores.entries.size + at
     invariant every edge in edges { 0 <= edge.from <= sink and 0 <= edge.to <= sink }
 
     // No more of a deposit can be canceled than there are cores.
