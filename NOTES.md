@@ -1,12 +1,7 @@
 # Notes
 
 ## Open questions about the spec
-- **Which wins when a margin floor is above the band's retail price?** Lifting only the trade price would put it above retail, so the floor lifts the retail price too.
-- **Are core charges taxed?** That differs from place to place. Here they never are, so a refund is exactly the deposit that was paid.
-- **Which deposit does an old core cancel when its number was replaced by a kit?** Any one deposit on a part of that kit, whichever refunds the customer the most. The catalog doesn't say what kind of unit an old number was.
-- **Who makes sure that an earlier deposit was really paid, and isn't refunded on two tickets?** Here the caller does. Nothing is saved, so an order that's sent twice is refunded twice, and a made-up deposit is refunded in full. The alternative is a ledger of deposits in the library.
 - **Should a floor or terms for a category that no part has be refused?** Here they're ignored, so that one policy can serve several catalogs. But then a floor for "battery" does nothing for "batteries", which quietly sell below it.
-- **Can one chain of replacements have thousands of numbers?** Settling cores assumes not. It follows the chain once for each different number that's handed in, so 8,000 numbers from one chain take 2 s, and that grows with the square. So does memory, if each has a deposit too. The alternative is to run the flow along the chains themselves.
 
 ## Rules that must always hold
 1. If I ask for an old number, I get only current parts, in the quantities that the replacements multiply out to.
@@ -26,11 +21,16 @@
 - One unknown part or account refuses the whole order. One loop, dead end, or number that's both current and replaced refuses the whole catalog.
 - A ticket has one line for each current part, in order of part number, however many ways it was asked for.
 - A markup or a discount is rounded to the nearest cent for each unit, and tax once for the ticket. Half a cent goes up. A floor is always rounded up.
+- A margin floor above the band's price lifts the retail price too, so that it can't put a trade price above retail.
 - A part at the bottom of one band can retail for less than one at the top of the band below.
 - Freight is passed on as it's given, with no markup or discount.
+- Core charges aren't taxed, so a refund is exactly the deposit that was paid.
 - A core fits a deposit on its own number, or on any number that replaced it, directly or not.
+- An old core whose number was replaced by a kit cancels one deposit on a part of that kit, whichever refunds the customer the most.
 - A core that fits no open deposit earns nothing, and is listed on the ticket, even if its number is unknown.
 - Of two equal deposits, the earlier is canceled first. Of two cores that fit the last deposit, the earlier is credited. If the credited cores can be paired with the canceled deposits in several ways, the ticket shows any one of them.
 - A refund is the deposit that was paid, even if the catalog's core charge has changed since.
+- The library saves nothing, and the caller vouches for earlier deposits. An order that's sent twice is refunded twice, and a made-up deposit is refunded in full.
+- A chain of thousands of numbers may be slow to settle. It's followed once for each different number that's handed in, so 8,000 numbers from one chain take 2 s, and that grows with the square. So does memory, if each has a deposit too.
 - An order is refused if a quantity doesn't fit in 63 bits, or in cents, a part's retail price, the total before core credits, or those credits. An agreed price that doesn't fit is capped at retail.
 - An order is refused if it returns 2^32 cores or more. It may be if its entries for cores and deposits, plus its cores' different numbers × its deposits' different numbers, come to more than 2^30 − 2.
