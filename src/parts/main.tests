@@ -70,3 +70,30 @@ test "a missing file or operand exits with 2" with scenarios {
     expect run_command("").exit_code == 2
   })
 }
+
+test "a floor for a misspelled category refuses the dealer, whatever the order" with scenarios {
+  with_examples(() => {
+    write_file("dealer.json", dealer.replace(`"batteries": 25`, `"battery": 25`))
+    refusal = refused("dealer: there's a margin floor for category battery, which no part has")
+    expect run_command("dealer.json order.json") == refusal
+    expect run_command("dealer.json", input: `{}`) == refusal
+  })
+}
+
+test "terms for a misspelled category refuse the dealer, even at retail" with scenarios {
+  with_examples(() => {
+    write_file("dealer.json", dealer.replace(`"fluids": {`, `"Fluids": {`))
+    expect run_command("dealer.json", input: `{"items": [{"part": "BLT-8"}]}`)
+      == refused("dealer: account hillside has terms for category Fluids, which no part has")
+  })
+}
+
+test "a category needs no floor" with scenarios {
+  with_examples(() => {
+    write_file(
+      "dealer.json",
+      dealer.replace(",\n    " + `"category_floors": { "batteries": 25 }`, ""),
+    )
+    expect ticket_from("dealer.json order.json").totals.due == 571.97
+  })
+}
