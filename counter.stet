@@ -2,7 +2,7 @@
 
 pub module
 
-part ticket_rules
+part dealer_rules, ticket_rules
 
 import json { Json }
 import ./amounts { Money, Percent, Price, Quantity, share_in_cents }
@@ -83,6 +83,9 @@ pub fn Dealer.quote(self, order: Order) -> Ticket
   claim if fails catalog.Problem.unknown_part(number) {
     not @catalog.knows(number) and any item in order.items { item.part == number }
   }
+
+  // No ticket is priced while a floor or agreed terms are going unused for a misspelled name.
+  claim if succeeds { names_only_stocked_categories(@catalog, @pricing, @accounts) }
 
   // The lines are fairly priced, and are just what the order's numbers come to.
   claim if succeeds {
