@@ -1,7 +1,7 @@
 # Notes
 
 ## Open questions about the spec
-- **Should a floor or terms for a category that no part has be refused?** Here they're ignored, so that one policy can serve several catalogs. But then a floor for "battery" does nothing for "batteries", which quietly sell below it.
+None.
 
 ## Rules that must always hold
 1. If I ask for an old number, I get only current parts, in the quantities that the replacements multiply out to.
@@ -15,10 +15,13 @@
 9. My core cancels only a deposit that it fits, and isn't turned away while such a deposit stays open.
 10. My ticket shows each substitution that was made, and no other.
 11. A good catalog or order isn't refused, and my trade account can order whatever a retail customer can.
+12. No ticket is priced while one of my floors or agreed terms names a category that no part has.
+13. If I'm refused for a category, the floor or terms that are named really are in my data, and no part has that category.
 
 ## Other rules
 - Part numbers, categories and account names match exactly, including their case.
 - One unknown part or account refuses the whole order. One loop, dead end, or number that's both current and replaced refuses the whole catalog.
+- Of several mistakes in a dealer, one is named: a problem in the catalog first, then a floor's category, then an account's. Among accounts or categories it's the first by name, sorted by bytes as part numbers are.
 - A ticket has one line for each current part, in order of part number, however many ways it was asked for.
 - A markup or a discount is rounded to the nearest cent for each unit, and tax once for the ticket. Half a cent goes up. A floor is always rounded up.
 - A margin floor above the band's price lifts the retail price too, so that it can't put a trade price above retail.

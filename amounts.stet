@@ -31,6 +31,7 @@ pub fn multiply(price: Price, quantity: Quantity) -> Price fails TooLarge {
 }
 
 pub fn total<T>(items: [T], price_of: fn(T) -> Price) -> Price fails TooLarge {
+  claim fails == (items.sum(item => price_of(item).units) > Int.max_value())
   claim if succeeds { result == items.sum(price_of) }
 
   var sum: Price = 0

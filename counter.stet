@@ -13,11 +13,82 @@ import ./pricing { Agreement, Policy, UnitPrice, keeps_margin }
 pub data Tax { rate: Percent, on_freight: Bool = false }
 pub data Account { agreement: Agreement, tax_exempt: Bool = false }
 
-pub data Dealer {
-  catalog: Catalog,
-  pricing: Policy,
-  tax: Tax,
-  accounts: Map<Text, Account> = Map(),
+// A dealer can't be edited, so its categories are checked once, and not for each quote.
+pub type Dealer {
+  pub readonly catalog: Catalog,
+  pub readonly pricing: Policy,
+  pub readonly tax: Tax,
+  pub readonly accounts: Map<Text, Account>,
+}
+  // No ticket can be priced without a dealer, so this holds for every one.
+  claim names_only_stocked_categories(@catalog, @pricing, @accounts)
+
+// What names a category that no current part has.
+pub type UnknownCategory = floor(category: Text) | terms(account: Text, category: Text)
+
+pub UnknownCategory is Shown {
+  fn text(self) -> Text {
+    match self {
+      :floor(category) => "there's a margin floor for category {category}, which no part has"
+      :terms(account, category) =>
+        "account {account} has terms for category {category}, which no part has"
+    }
+  }
+}
+
+// Refuses a floor or terms that reach no part, since the parts that they were meant for would
+// quietly sell at other prices.
+pub fn Dealer.new(
+  take catalog: Catalog,
+  take pricing: Policy,
+  take tax: Tax,
+  take accounts: Map<Text, Account> = Map(),
+) -> Dealer fails UnknownCategory {
+  claim succeeds == names_only_stocked_categories(old catalog, old pricing, old accounts)
+  claim if fails mistake { mistake.is_in(old catalog, old pricing, old accounts) }
+  claim if fails mistake {
+    every other: UnknownCategory {
+      if other.is_in(old catalog, old pricing, old accounts) { not other.comes_before(mistake) }
+    }
+  }
+
+  claim if succeeds {
+    identical(result.catalog, old catalog)
+      and identical(result.pricing, old pricing)
+      and identical(result.tax, old tax)
+      and identical(result.accounts, old accounts)
+  }
+
+  stocked = stocked_categories(catalog)
+  if first_unknown(pricing.category_floors, stocked) is some(category) { fail :floor(category) }
+
+  mistakes = accounts.filter_map((name, account) => {
+    (name, try first_unknown(account.agreement.category_terms, stocked))
+  })
+
+  if mistakes.min() is some((name, category)) { fail :terms(name, category) }
+  Dealer { catalog, pricing, tax, accounts }
+}
+
+fn stocked_categories(catalog: Catalog) -> Set<Text> {
+  claim every category: Text { result.has(category) == is_stocked(catalog, category) }
+
+  var categories = Set<Text>()
+  for _, part in catalog.parts {
+    if part.category is some(category) { categories.add(category) }
+  }
+
+  categories
+}
+
+// The first by name of the categories that aren't stocked.
+fn first_unknown<T>(by_category: Map<Text, T>, stocked: Set<Text>) -> Text? {
+  claim if result is some(first) { by_category.has(first) and not stocked.has(first) }
+  claim every category, _ in by_category {
+    stocked.has(category) or (result is some(first) and first <= category)
+  }
+
+  by_category.keys().filter(category => not stocked.has(category)).min()
 }
 
 pub data Order {
@@ -83,9 +154,6 @@ pub fn Dealer.quote(self, order: Order) -> Ticket
   claim if fails catalog.Problem.unknown_part(number) {
     not @catalog.knows(number) and any item in order.items { item.part == number }
   }
-
-  // No ticket is priced while a floor or agreed terms are going unused for a misspelled name.
-  claim if succeeds { names_only_stocked_categories(@catalog, @pricing, @accounts) }
 
   // The lines are fairly priced, and are just what the order's numbers come to.
   claim if succeeds {

@@ -31,12 +31,12 @@ test "a trade discount leaves the deposit and the freight alone" {
 }
 
 test "each account gets its own terms for each category" {
-  var dealer = sample_dealer()
-  var parts = copy dealer.catalog.parts
+  sample = sample_dealer()
+  var parts = copy sample.catalog.parts, accounts = copy sample.accounts
   parts["SEAL"].category = "seals"
-  dealer.catalog = Catalog(parts, dealer.catalog.replacements)
-  dealer.accounts["garage"].agreement.category_terms["seals"] = :cost_plus(5)
-  dealer.accounts["city"].agreement.terms = :cost_plus(60)
+  accounts["garage"].agreement.category_terms["seals"] = :cost_plus(5)
+  accounts["city"].agreement.terms = :cost_plus(60)
+  dealer = Dealer(Catalog(parts, sample.catalog.replacements), sample.pricing, sample.tax, accounts)
 
   garage = dealer.quote(Order { account: "garage", items: [item("OLD")] })
   expect garage.lines.map(line => (line.price.charged, line.price.basis))

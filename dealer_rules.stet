@@ -16,3 +16,29 @@ pub spec fn names_only_stocked_categories(
       every category, _ in account.agreement.category_terms { is_stocked(catalog, category) }
     }
 }
+
+// The dealer really has this floor or these terms, and no part has their category.
+pub spec fn UnknownCategory.is_in(
+  self,
+  catalog: Catalog,
+  policy: Policy,
+  accounts: Map<Text, Account>,
+) -> Bool {
+  match self {
+    :floor(category) => policy.category_floors.has(category) and not is_stocked(catalog, category)
+    :terms(name, category) => accounts.has(name)
+      and accounts[name].agreement.category_terms.has(category)
+      and not is_stocked(catalog, category)
+  }
+}
+
+// Floors come before terms, and then they go by account and by category.
+pub spec fn UnknownCategory.comes_before(self, other: UnknownCategory) -> Bool {
+  match (self, other) {
+    (:floor(category), :floor(other_category)) => category < other_category
+    (:floor(_), :terms(_, _)) => true
+    (:terms(_, _), :floor(_)) => false
+    (:terms(name, category), :terms(other_name, other_category)) =>
+      name < other_name or (name == other_name and category < other_category)
+  }
+}

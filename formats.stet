@@ -5,7 +5,7 @@ pub module
 
 import json { Json }
 import ./catalog { Catalog, Kit, Part, PartNumber }
-import ./counter { Account, Dealer, Order, Tax, Ticket }
+import ./counter { Account, Dealer, Order, Tax, Ticket, UnknownCategory }
 import ./pricing { Policy }
 
 data DealerFile {
@@ -18,14 +18,9 @@ data DealerFile {
 
 DealerFile is Json
 
-pub fn read_dealer(source: [u8]) -> Dealer fails json.Error | catalog.Problem {
+pub fn read_dealer(source: [u8]) -> Dealer fails json.Error | catalog.Problem | UnknownCategory {
   file = json.decode_strict<DealerFile>(source)
-  Dealer {
-    catalog: Catalog(file.parts, file.replacements),
-    pricing: file.pricing,
-    tax: file.tax,
-    accounts: file.accounts,
-  }
+  Dealer(Catalog(file.parts, file.replacements), file.pricing, file.tax, file.accounts)
 }
 
 pub fn read_order(source: [u8]) -> Order fails json.Error { json.decode_strict<Order>(source) }

@@ -35,3 +35,29 @@ test "a mistake in a dealer's file is refused, with its place" {
   expect refusal(`"BAT-48":`, `"ALT-100":`)
     == `ALT-100 is both a current part and a replaced number`
 }
+
+test "of several mistakes, the catalog's is named, then a floor's, then the first account's" {
+  var source = example
+    .replace(`"fluids": {`, `"Fluids": {`)
+    .replace(
+      `{ "cost_plus": 25 }`,
+      `{ "cost_plus": 25 }, "category_terms": { "tires": { "cost_plus": 5 }, "glass": { "cost_plus": 5 } }`,
+    )
+
+  expect read_dealer(source) fails UnknownCategory.terms("city-fleet", "glass")
+
+  source = source.replace(`"batteries": 25`, `"batteries": 25, "wipers": 10`)
+  expect read_dealer(source) fails UnknownCategory.floor("wipers")
+
+  // Names are sorted by their bytes, as part numbers are, so capitals come first.
+  source = source.replace(`"wipers": 10`, `"wipers": 10, "Wires": 10, "belts": 10`)
+  expect read_dealer(source) fails UnknownCategory.floor("Wires")
+
+  source = source.replace(`"part": "HRN-12"`, `"part": "ALT-100"`)
+  expect read_dealer(source) fails catalog.Problem.replacement_loop(["ALT-100", "ALT-200"])
+}
+
+test "a category that's misspelled on its only part is noticed through its floor" {
+  expect refusal(`"category": "batteries"`, `"category": "batteries "`)
+    == "there's a margin floor for category batteries, which no part has"
+}

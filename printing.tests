@@ -1,4 +1,4 @@
-import ./counter { Account, Order }
+import ./counter { Account, Dealer, Order }
 import ./pricing { Agreement, Terms }
 import ./samples { item, sample_dealer }
 
@@ -48,8 +48,9 @@ test "a ticket that pays the customer ends with the refund" {
 }
 
 fn printed_on(terms: Terms) -> Text {
-  var dealer = sample_dealer()
-  dealer.accounts["garage"] = Account { agreement: Agreement { terms } }
+  sample = sample_dealer()
+  account = Account { agreement: Agreement { terms } }
+  dealer = Dealer(sample.catalog, sample.pricing, sample.tax, Map.of_pairs([("garage", account)]))
   ticket_text(dealer.quote(Order { account: "garage", items: [item("SEAL")] }))
 }
 

@@ -8,7 +8,7 @@ pub fn item(part: PartNumber, quantity: Quantity = 1) -> Item { Item { part, qua
 // OLD was replaced by a pump and two seals, which retail at 150 and 3.
 pub fn sample_dealer(on_freight: Bool = false) -> Dealer {
   agreement = Agreement { terms: :off_retail(10) }
-  Dealer {
+  Dealer(
     catalog: Catalog(
       Map.of_pairs([
         ("PUMP", Part { description: "Pump", cost: 100, core_charge: 40 }),
@@ -22,5 +22,5 @@ pub fn sample_dealer(on_freight: Bool = false) -> Dealer {
       ("garage", Account { agreement }),
       ("city", Account { agreement, tax_exempt: true }),
     ]),
-  }
+  )
 }

@@ -23,7 +23,7 @@ test "the README's example prices an exchange" {
 END
 
 cat > src/caller.stet <<'END'
-import parts/counter { Account, Dealer, Order, Tax, UnknownAccount }
+import parts/counter { Account, Dealer, Order, Tax, UnknownAccount, UnknownCategory }
 import parts/counter/amounts { TooLarge }
 import parts/counter/catalog { Catalog, Item, Part, Problem }
 import parts/counter/deposits { Deposit }
@@ -34,12 +34,12 @@ test "a caller can build a dealer, use each step alone and tell the refusals apa
   part = Part { description: "Pump", cost: 100, core_charge: 40 }
   pump = Item { part: "PUMP" }
   agreement = Agreement { terms: :off_retail(10) }
-  dealer = Dealer {
+  dealer = Dealer(
     catalog: Catalog(Map.of_pairs([("PUMP", part)]), Map.of_pairs([("OLD", [pump])])),
     pricing: Policy { bands: [Band { from_cost: 0, markup: 50 }] },
     tax: Tax { rate: 10 },
     accounts: Map.of_pairs([("garage", Account { agreement })]),
-  }
+  )
 
   expect dealer.catalog.resolve([Item { part: "OLD" }]).items == [pump]
   expect dealer.pricing.unit_price(part, agreement).charged == 135
@@ -54,6 +54,31 @@ test "a caller can build a dealer, use each step alone and tell the refusals apa
   expect dealer.quote(Order { items: [Item { part: "X" }] }) fails Problem.unknown_part("X")
   expect dealer.quote(Order { items: [Item { ..pump, quantity: 1 << 60 }] }) fails TooLarge {}
 }
+
+fn pump_dealer(category: Text?) -> Dealer {
+  part = Part { description: "Pump", category, cost: 100 }
+  policy = Policy {
+    bands: [Band { from_cost: 0, markup: 50 }],
+    category_floors: Map.of_pairs([("pumps", 50)]),
+  }
+
+  Dealer(Catalog(Map.of_pairs([("PUMP", part)]), Map()), policy, Tax { rate: 0 })
+}
+
+test "a dealer that's built in code is refused for a floor that reaches no part" {
+  expect pump_dealer(none) fails UnknownCategory.floor("pumps")
+  expect pump_dealer("pumps").quote(Order { items: [Item { part: "PUMP" }] }).totals.due == 200
+}
 END
 
 stet test src
+
+# A caller can't get around that check by editing a dealer, or by making one without `new`.
+expect_refused() {
+  printf '%s\n' 'import parts/counter { Dealer }' '' "$1" > src/misuse.stet
+  if stet check src/misuse.stet > printed 2>&1; then echo "this was allowed: $1"; exit 1; fi
+  grep -q private-field printed || { cat printed; exit 1; }
+}
+
+expect_refused 'pub fn f(edit d: Dealer) { d.pricing.category_floors["x"] = 5 }'
+expect_refused 'pub fn f(d: Dealer) -> Dealer { Dealer { ..d, accounts: Map() } }'
