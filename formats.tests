@@ -14,22 +14,22 @@ test "a mistake in a dealer's file is refused, with its place" {
   expect refusal(`"margin_floor": 15`, `"margin_floor": 100`)
     == `"pricing.margin_floor": must be below 100`
   expect refusal(`"off_retail": 20`, `"off_retail": 101`)
-    == `"accounts.*.agreement.terms.off_retail, line 26": can't be above 100`
+    == `"accounts.hillside.agreement.terms.off_retail, line 26": can't be above 100`
   expect refusal(`"off_retail": 20`, `"off_retail": -1`)
-    == `"accounts.*.agreement.terms.off_retail, line 26": can't be negative`
-  expect refusal(`0.85`, `-0.85`) == `"parts.*.cost, line 5": can't be negative`
+    == `"accounts.hillside.agreement.terms.off_retail, line 26": can't be negative`
+  expect refusal(`0.85`, `-0.85`) == `"parts.BLT-8.cost, line 5": can't be negative`
   expect refusal(`0.85`, `0.855`)
-    == `"parts.*.cost, line 5": must have at most 2 digits after the point`
+    == `"parts.BLT-8.cost, line 5": must have at most 2 digits after the point`
   expect refusal(`"from_cost": 0`, `"from_cost": 1`)
     == `"pricing.bands": needs a band from a cost of 0`
   expect refusal(`"from_cost": 500`, `"from_cost": 100`)
     == `"pricing.bands": has two bands from the same cost`
-  expect refusal(`"BAT-48":`, `"BLT-8":`) == `"parts.*, line 5": appears twice`
-  expect refusal(`"BAT-48":`, `" ":`) == `"parts.*, line 4": its name can't be blank`
+  expect refusal(`"BAT-48":`, `"BLT-8":`) == `"parts.BLT-8, line 5": appears twice`
+  expect refusal(`"BAT-48":`, `" ":`) == `"parts. , line 4": its name can't be blank`
   expect refusal(`[{ "part": "ALT-200" }]`, `[]`)
-    == `"replacements.*, line 10": needs at least one part`
+    == `"replacements.ALT-100, line 10": needs at least one part`
   expect refusal(`"quantity": 2`, `"quantity": 0`)
-    == `"replacements.*[2].quantity, line 11": must be at least 1`
+    == `"replacements.ALT-200[2].quantity, line 11": must be at least 1`
   expect refusal(`"part": "HRN-12"`, `"part": "HRN-13"`)
     == `ALT-200 is replaced by HRN-13, which isn't in the catalog`
   expect refusal(`"BAT-48":`, `"ALT-100":`)

@@ -97,3 +97,19 @@ test "a category needs no floor" with scenarios {
     expect ticket_from("dealer.json order.json").totals.due == 571.97
   })
 }
+
+test "a refusal names the entry that's wrong, even in a file of one line" with scenarios {
+  with_examples(() => {
+    one_line = dealer.replace("\n", "")
+    write_file("dealer.json", one_line.replace(`"BAT-48":`, `"BLT-8":`))
+    expect run_command("dealer.json order.json") == refused(`dealer: "parts.BLT-8": appears twice`)
+
+    write_file("dealer.json", one_line.replace(`"city-fleet":`, `"hillside":`))
+    expect run_command("dealer.json order.json")
+      == refused(`dealer: "accounts.hillside": appears twice`)
+
+    write_file("dealer.json", one_line.replace("0.85", "-0.85"))
+    expect run_command("dealer.json order.json")
+      == refused(`dealer: "parts.BLT-8.cost": can't be negative`)
+  })
+}
