@@ -1,10 +1,12 @@
 const example: [u8] = embed "examples/dealer.json"
 
-// What's wrong with the example dealer after an edit.
-fn refusal(original: Str, edited: Str) -> Text {
-  _ = read_dealer(example.replace(original, edited)) catch e { return "{e}" }
+fn refusal_of(source: [u8]) -> Text {
+  _ = read_dealer(source) catch e { return "{e}" }
   "nothing"
 }
+
+// What's wrong with the example dealer after an edit.
+fn refusal(original: Str, edited: Str) -> Text { refusal_of(example.replace(original, edited)) }
 
 test "the example dealer is read" { expect read_dealer(example).catalog.parts.size == 5 }
 
@@ -60,4 +62,98 @@ test "of several mistakes, the catalog's is named, then a floor's, then the firs
 test "a category that's misspelled on its only part is noticed through its floor" {
   expect refusal(`"category": "batteries"`, `"category": "batteries "`)
     == "there's a margin floor for category batteries, which no part has"
+}
+
+// Entries to add at the start of one of the example's lists, and the place and reason that they're
+// refused with. NAME stands for an entry's name.
+data Mistake { list: Str, entries: Str, place: Str, reason: Str }
+
+const mistakes = [
+  Mistake { list: "parts", entries: `NAME: 5`, place: "parts.NAME", reason: "must be an object" },
+  Mistake {
+    list: "parts",
+    entries: `NAME: { "description": "", "cost": 1 }, NAME: { "description": "", "cost": 1 }`,
+    place: "parts.NAME",
+    reason: "appears twice",
+  },
+  Mistake {
+    list: "parts",
+    entries: `NAME: { "description": "" }`,
+    place: "parts.NAME.cost",
+    reason: "is needed",
+  },
+  Mistake {
+    list: "parts",
+    entries: `"other": { "description": NAME, "cost": 1 }, NAME: { "description": NAME, "cost": -1 }`,
+    place: "parts.NAME.cost",
+    reason: "can't be negative",
+  },
+  Mistake {
+    list: "replacements",
+    entries: `NAME: [{ "part": NAME, "quantity": 2 }, { "part": NAME, "quantity": 0 }]`,
+    place: "replacements.NAME[1].quantity",
+    reason: "must be at least 1",
+  },
+  Mistake {
+    list: "category_floors",
+    entries: `NAME: 100`,
+    place: "pricing.category_floors.NAME",
+    reason: "must be below 100",
+  },
+  Mistake {
+    list: "accounts",
+    entries: `NAME: { "agreement": { "category_terms": { NAME: {} } } }`,
+    place: "accounts.NAME.agreement.category_terms.NAME",
+    reason: "must be off_retail or cost_plus",
+  },
+  Mistake {
+    list: "category_terms",
+    entries: `NAME: { "off_retail": 101 }`,
+    place: "accounts.hillside.agreement.category_terms.NAME.off_retail",
+    reason: "can't be above 100",
+  },
+]
+
+// Some exporters write a character as an escape even where JSON doesn't need one.
+fn with_escapes(name: Str) -> Text {
+  escaped = name.char_list().map(c => if Int(c) <= 0xffff { `\u` + Int(c).hex(4) } else { "{c}" })
+  "\"{escaped.join("")}\""
+}
+
+fn expect_named(mistake: Mistake, name: Str, is_escaped: Bool, is_one_line: Bool) {
+  source = if is_one_line { example.replace("\n", "") } else { copy example }
+  opening = "\"{mistake.list}\": \{"
+  written = if is_escaped { with_escapes(name) } else { json.quote(name) }
+  edited = source.replace(opening, "{opening} {mistake.entries.replace("NAME", written)},")
+
+  line = source.cut_bytes(opening).0.count(byte => byte == '\n') + 1
+  place = mistake.place.replace("NAME", name) + if is_one_line { "" } else { ", line {line}" }
+  expect refusal_of(edited) == "\"{place}\": {mistake.reason}"
+}
+
+test "a refused entry is named, whatever its name holds" (
+  text: Text,
+  is_escaped: Bool,
+  is_one_line: Bool,
+) {
+  // The prefix keeps the name from being blank, or one that the example has already.
+  for mistake in mistakes { expect_named(mistake, "x{text}", is_escaped, is_one_line) }
+}
+
+test "a name that's long, or looks like JSON or a place, is given as it is" {
+  name: Text = each("*", "a.*[0], line 2", `1/2" hose`, `\`, `"}],{[:`, "ÖL\n5", "9".repeat(2_000))
+  is_escaped = each(false, true)
+  is_one_line = each(false, true)
+  for mistake in mistakes { expect_named(mistake, name, is_escaped, is_one_line) }
+}
+
+test "an entry with an unknown field, or half of a character, is named too" {
+  expect refusal(`"cost": 0.85`, `"cots": 0.85`)
+    == `"parts.BLT-8": line 5: cots isn't allowed here. Did you mean cost?`
+  expect refusal(`"cost_plus": 25`, `"plus": 25`)
+    == `"accounts.city-fleet.agreement.terms.plus, line 28": its name must be off_retail or cost_plus`
+  expect refusal(`"part": "HRN-12"`, `"part": "HRN\ud800"`)
+    == `"replacements.ALT-200[1].part": has half of a surrogate pair`
+  expect refusal(`"BAT-48":`, `"BAT\ud800-48":`)
+    == "\"parts.BAT\u{fffd}-48\": has half of a surrogate pair"
 }

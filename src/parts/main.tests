@@ -113,3 +113,21 @@ test "a refusal names the entry that's wrong, even in a file of one line" with s
       == refused(`dealer: "parts.BLT-8.cost": can't be negative`)
   })
 }
+
+test "a refusal is one line with no control characters, whatever a name holds" with scenarios {
+  with_examples(() => {
+    // A line break, a terminal's two escapes, a line separator and a direction mark.
+    name = `"a\n\u001b\u009b\u2028\u202ez"`
+    (original, edited) = each(
+      (`"BLT-8": {`, "{name}: null, \"BLT-8\": \{"),
+      (`"batteries": 25`, "{name}: 25"),
+      (`"fluids": {`, "{name}: \{"),
+    )
+
+    write_file("dealer.json", dealer.replace(original, edited))
+    outcome = run_command("dealer.json order.json")
+    expect outcome.exit_code == 1 and outcome.stdout == ""
+    expect outcome.stderr.contains(`a\x0a\x1b\xc2\x9b\xe2\x80\xa8\xe2\x80\xaez`)
+    expect outcome.stderr.char_list().filter(c => c.is_unsafe_to_print()) == ['\n']
+  })
+}
