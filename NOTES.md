@@ -17,11 +17,14 @@ None.
 11. A good catalog or order isn't refused, and my trade account can order whatever a retail customer can.
 12. No ticket is priced while one of my floors or agreed terms names a category that no part has.
 13. If I'm refused for a category, the floor or terms that are named really are in my data, and no part has that category.
+14. When an entry in my dealer's file is refused, I'm told which entry.
 
 ## Other rules
 - Part numbers, categories and account names match exactly, including their case.
 - One unknown part or account refuses the whole order. One loop, dead end, or number that's both current and replaced refuses the whole catalog.
 - Of several mistakes in a dealer, one is named: a problem in the catalog first, then a floor's category, then an account's. Among accounts or categories it's the first by name, sorted by bytes as part numbers are.
+- A refusal gives an entry's whole name, with its JSON escapes undone. The command prints a control character in it as `\x0a` or the like.
+- A file that isn't valid JSON is refused as a whole, and no entry is named. A syntax error has its line and column, or its byte in a file of one line. A file that isn't UTF-8 has neither.
 - A ticket has one line for each current part, in order of part number, however many ways it was asked for.
 - A markup or a discount is rounded to the nearest cent for each unit, and tax once for the ticket. Half a cent goes up. A floor is always rounded up.
 - A margin floor above the band's price lifts the retail price too, so that it can't put a trade price above retail.

@@ -6,6 +6,7 @@ pub module
 import json { Json }
 import ./catalog { Catalog, Kit, Part, PartNumber }
 import ./counter { Account, Dealer, Order, Tax, Ticket, UnknownCategory }
+import ./places
 import ./pricing { Policy }
 
 data DealerFile {
@@ -18,8 +19,21 @@ data DealerFile {
 
 DealerFile is Json
 
-pub fn read_dealer(source: [u8]) -> Dealer fails json.Error | catalog.Problem | UnknownCategory {
-  file = json.decode_strict<DealerFile>(source)
+// A mistake in one part, old number, category or account. Its place is such as
+// "parts.BLT-8.cost, line 5", and has the names as they are, with any control characters.
+pub data BadEntry { place: Text, reason: Text }
+
+pub BadEntry is Shown {
+  fn text(self) -> Text { "\"{@place}\": {@reason}" }
+}
+
+pub fn read_dealer(source: [u8]) -> Dealer
+    fails BadEntry | json.Error | catalog.Problem | UnknownCategory {
+  file = json.decode_strict<DealerFile>(source) catch e {
+    place = places.with_names(e, source) else fail e
+    fail BadEntry { place, reason: "{e.reason}" }
+  }
+
   Dealer(Catalog(file.parts, file.replacements), file.pricing, file.tax, file.accounts)
 }
 

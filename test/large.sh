@@ -60,8 +60,20 @@ expect_refund 10000 P0 5 50000.00
 # deposits of 6.00 and 7.00.
 expect_refund 30000 'OLD1 P1 OLD2' '5 6 7' 130000.00
 
+# Edits the dealer by the sed command $1, puts it on one line, and expects a refusal that has $2.
+expect_refusal() {
+  sed "$1" dealer.json | tr -d '\n' > refused.json
+  code=0
+  "$PROGRAM" refused.json order.json > ticket 2> err || code=$?
+  [ "$code" = 1 ] && grep -qF "$2" err || { head -c 200 err; exit 1; }
+}
+
 # The chain is closed into a loop of 200,000 numbers.
-sed 's/"part": "P0"/"part": "OLD1"/' dealer.json > looped.json
-code=0
-"$PROGRAM" looped.json order.json > ticket 2> err || code=$?
-[ "$code" = 1 ] && grep -q 'form a loop' err || { head -c 200 err; exit 1; }
+expect_refusal 's/"part": "P0"/"part": "OLD1"/' 'form a loop'
+
+expect_refusal 's/"P199999":/"P123456":/' '"parts.P123456": appears twice'
+expect_refusal 's/{"part": "OLD200000"}//' '"replacements.OLD199999": needs at least one part'
+
+# Each part gets a category of its own.
+expect_refusal 's/"P\([0-9]*\)": {/&"category": "C\1", /
+  s/"bands":/"category_floors": {"C199999": 5, "C200000": 5}, &/' 'floor for category C200000,'

@@ -53,6 +53,7 @@ test "a caller can build a dealer, use each step alone and tell the refusals apa
   expect dealer.quote(Order { account: "X" }) fails UnknownAccount { name: "X" }
   expect dealer.quote(Order { items: [Item { part: "X" }] }) fails Problem.unknown_part("X")
   expect dealer.quote(Order { items: [Item { ..pump, quantity: 1 << 60 }] }) fails TooLarge {}
+  expect formats.read_dealer(`{"parts": {"X": 5}}`) fails formats.BadEntry { place: "parts.X", .. }
 }
 
 fn pump_dealer(category: Text?) -> Dealer {
