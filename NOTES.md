@@ -1,7 +1,7 @@
 # Notes
 
 ## Open questions about the spec
-None.
+- Should an order be refused if two of its returns bring the same receipt? A receipt has no number, and two equal sales have equal receipts, so for now both returns are refunded. A deposit is still refunded only once.
 
 ## Rules that must always hold
 1. If I ask for an old number, I get only current parts, in the quantities that the replacements multiply out to.
@@ -15,14 +15,16 @@ None.
 9. My core cancels only a deposit that it fits, and isn't turned away while such a deposit stays open.
 10. My ticket shows each substitution that was made, and no other.
 11. A good catalog or order isn't refused, and my trade account can order whatever a retail customer can.
-12. No ticket is priced while one of my floors or agreed terms names a category that no part has.
-13. If I'm refused for a category, the floor or terms that are named really are in my data, and no part has that category.
+12. No ticket is priced while one of my floors, agreed terms or final-sale rules names a category that no part has.
+13. If I'm refused for a category, the floor, terms or final-sale rule that's named really is in my data, and no part has that category.
 14. When an entry in my dealer's file is refused, I'm told which entry.
+15. However I split my returns, bringing the latest receipt each time, I never get back more units, price or tax than it first had. Once everything is back, I've had exactly those, less fees.
+16. A deposit is refunded in full and once at most: for a returned part or for a core, never both.
 
 ## Other rules
 - Part numbers, categories and account names match exactly, including their case.
 - One unknown part or account refuses the whole order. One loop, dead end, or number that's both current and replaced refuses the whole catalog.
-- Of several mistakes in a dealer, one is named: a problem in the catalog first, then a floor's category, then an account's. Among accounts or categories it's the first by name, sorted by bytes as part numbers are.
+- Of several mistakes in a dealer, one is named: a problem in the catalog first, then a floor's category, then an account's, then a final-sale one. Among accounts or categories it's the first by name, sorted by bytes as part numbers are.
 - A refusal gives an entry's whole name, with its JSON escapes undone. The command prints a control character in it as `\x0a` or the like.
 - A file that isn't valid JSON is refused as a whole, and no entry is named. A syntax error has its line and column, or its byte in a file of one line. A file that isn't UTF-8 has neither.
 - A ticket has one line for each current part, in order of part number, however many ways it was asked for.
@@ -36,7 +38,18 @@ None.
 - A core that fits no open deposit earns nothing, and is listed on the ticket, even if its number is unknown.
 - Of two equal deposits, the earlier is canceled first. Of two cores that fit the last deposit, the earlier is credited. If the credited cores can be paired with the canceled deposits in several ways, the ticket shows any one of them.
 - A refund is the deposit that was paid, even if the catalog's core charge has changed since.
-- The library saves nothing, and the caller vouches for earlier deposits. An order that's sent twice is refunded twice, and a made-up deposit is refunded in full.
+- A receipt has what each unit was charged, and the tax that the ticket would have without freight. Freight and its tax are never refunded.
+- A part comes back under the number and at the price on its receipt, whatever today's catalog, tax or account. Replacements aren't followed.
+- The tax refunded is the receipt's tax × the value returned ÷ the value of all its lines, without core charges. It's 0 if that value is 0, even if a made-up receipt has tax.
+- The restocking fee is a percentage of the value of the returned units that aren't defective. It's untaxed, and waived if the order's account has `free_returns`.
+- The fee and the tax refunded are each rounded once for each return. Half a cent goes up.
+- Each returned unit with a core charge cancels the earliest of the order's open deposits with the same part and amount. If none is left, the part is still taken back, and the ticket says so. It never cancels a deposit that's charged on the same ticket.
+- Returns go first, in the order given, and so do the items of each. Cores then settle against the remaining deposits and the ticket's new ones.
+- A part sold in a final-sale category is marked on the ticket and its receipt. The receipt's mark decides, and such a part comes back only if it's defective.
+- One bad return refuses the whole order: for a receipt that lists a part twice, a part that's not on it, a final sale, or more units than it has. The first bad return is named. In it, a part that's listed twice comes first, and then the first bad item, for the first of those reasons. An unknown account or part comes before any return.
+- A receipt needs all of its fields, so that a lost mark or core charge isn't read as none. A return may have no items, and then refunds nothing.
+- A ticket's JSON from before there were receipts is read with an empty one.
+- The library saves nothing, and the caller vouches for earlier deposits and receipts. An order that's sent twice is refunded twice, and a made-up deposit or receipt is refunded in full.
 - A chain of thousands of numbers may be slow to settle. It's followed once for each different number that's handed in, so 8,000 numbers from one chain take 2 s, and that grows with the square. So does memory, if each has a deposit too.
-- An order is refused if a quantity doesn't fit in 63 bits, or in cents, a part's retail price, the total before core credits, or those credits. An agreed price that doesn't fit is capped at retail.
-- An order is refused if it returns 2^32 cores or more. It may be if its entries for cores and deposits, plus its cores' different numbers × its deposits' different numbers, come to more than 2^30 − 2.
+- An order is refused if a quantity doesn't fit in 63 bits, or in cents, a part's retail price, the value of a receipt that's brought, all that the ticket charges (with fees), or all that it pays back (for cores and returns). An agreed price that doesn't fit is capped at retail.
+- An order is refused if it hands in 2^32 cores or more. It may be if its entries for cores and deposits, plus its cores' different numbers × its deposits' different numbers, come to more than 2^30 − 2.
