@@ -9,6 +9,7 @@ import ./amounts { Money, Percent, Price, Quantity, share_in_cents }
 import ./catalog { Catalog, Item, PartNumber, Substitution }
 import ./deposits { Deposit, Settlement }
 import ./pricing { Agreement, Policy, UnitPrice, keeps_margin }
+import ./receipts { ReturnTerms }
 
 pub data Tax { rate: Percent, on_freight: Bool = false }
 pub data Account { agreement: Agreement, tax_exempt: Bool = false }
@@ -19,12 +20,16 @@ pub type Dealer {
   pub readonly pricing: Policy,
   pub readonly tax: Tax,
   pub readonly accounts: Map<Text, Account>,
+  pub readonly return_terms: ReturnTerms,
 }
   // No ticket can be priced without a dealer, so this holds for every one.
-  claim names_only_stocked_categories(@catalog, @pricing, @accounts)
+  claim names_only_stocked_categories(@catalog, @pricing, @accounts, @return_terms)
 
 // What names a category that no current part has.
-pub type UnknownCategory = floor(category: Text) | terms(account: Text, category: Text)
+pub type UnknownCategory =
+  | floor(category: Text)
+  | terms(account: Text, category: Text)
+  | final_sale(category: Text)
 
 pub UnknownCategory is Shown {
   fn text(self) -> Text {
@@ -32,23 +37,32 @@ pub UnknownCategory is Shown {
       :floor(category) => "there's a margin floor for category {category}, which no part has"
       :terms(account, category) =>
         "account {account} has terms for category {category}, which no part has"
+      :final_sale(category) =>
+        "there's a final-sale rule for category {category}, which no part has"
     }
   }
 }
 
-// Refuses a floor or terms that reach no part, since the parts that they were meant for would
-// quietly sell at other prices.
+// Refuses a floor, terms or a final-sale rule that reach no part, since the parts that they were
+// meant for would quietly sell on other terms.
 pub fn Dealer.new(
   take catalog: Catalog,
   take pricing: Policy,
   take tax: Tax,
   take accounts: Map<Text, Account> = Map(),
+  take return_terms: ReturnTerms = ReturnTerms {},
 ) -> Dealer fails UnknownCategory {
-  claim succeeds == names_only_stocked_categories(old catalog, old pricing, old accounts)
-  claim if fails mistake { mistake.is_in(old catalog, old pricing, old accounts) }
+  claim succeeds
+    == names_only_stocked_categories(old catalog, old pricing, old accounts, old return_terms)
+  claim if fails mistake {
+    mistake.is_in(old catalog, old pricing, old accounts, old return_terms)
+  }
+
   claim if fails mistake {
     every other: UnknownCategory {
-      if other.is_in(old catalog, old pricing, old accounts) { not other.comes_before(mistake) }
+      if other.is_in(old catalog, old pricing, old accounts, old return_terms) {
+        not other.comes_before(mistake)
+      }
     }
   }
 
@@ -57,17 +71,24 @@ pub fn Dealer.new(
       and identical(result.pricing, old pricing)
       and identical(result.tax, old tax)
       and identical(result.accounts, old accounts)
+      and identical(result.return_terms, old return_terms)
   }
 
   stocked = stocked_categories(catalog)
-  if first_unknown(pricing.category_floors, stocked) is some(category) { fail :floor(category) }
+  if first_unknown(pricing.category_floors.keys(), stocked) is some(category) {
+    fail :floor(category)
+  }
 
   mistakes = accounts.filter_map((name, account) => {
-    (name, try first_unknown(account.agreement.category_terms, stocked))
+    (name, try first_unknown(account.agreement.category_terms.keys(), stocked))
   })
 
   if mistakes.min() is some((name, category)) { fail :terms(name, category) }
-  Dealer { catalog, pricing, tax, accounts }
+  if first_unknown(return_terms.final_sale.keys(), stocked) is some(category) {
+    fail :final_sale(category)
+  }
+
+  Dealer { catalog, pricing, tax, accounts, return_terms }
 }
 
 fn stocked_categories(catalog: Catalog) -> Set<Text> {
@@ -82,13 +103,13 @@ fn stocked_categories(catalog: Catalog) -> Set<Text> {
 }
 
 // The first by name of the categories that aren't stocked.
-fn first_unknown<T>(by_category: Map<Text, T>, stocked: Set<Text>) -> Text? {
-  claim if result is some(first) { by_category.has(first) and not stocked.has(first) }
-  claim every category, _ in by_category {
+fn first_unknown(categories: [Text], stocked: Set<Text>) -> Text? {
+  claim if result is some(first) { categories.has(first) and not stocked.has(first) }
+  claim every category in categories {
     stocked.has(category) or (result is some(first) and first <= category)
   }
 
-  by_category.keys().filter(category => not stocked.has(category)).min()
+  categories.filter(category => not stocked.has(category)).min()
 }
 
 pub data Order {

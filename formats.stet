@@ -8,6 +8,7 @@ import ./catalog { Catalog, Kit, Part, PartNumber }
 import ./counter { Account, Dealer, Order, Tax, Ticket, UnknownCategory }
 import ./places
 import ./pricing { Policy }
+import ./receipts { FeeRate, ReturnTerms }
 
 data DealerFile {
   parts: Map<PartNumber, Part>,
@@ -15,7 +16,11 @@ data DealerFile {
   pricing: Policy,
   tax: Tax,
   accounts: Map<Text, Account> = Map(),
+  returns: ReturnsEntry = ReturnsEntry {},
 }
+
+// A Set would refuse a category that's listed twice, which does no harm.
+data ReturnsEntry { restocking_fee: FeeRate = 0, final_sale: List<Text> = [] }
 
 DealerFile is Json
 
@@ -34,7 +39,12 @@ pub fn read_dealer(source: [u8]) -> Dealer
     fail BadEntry { place, reason: "{e.reason}" }
   }
 
-  Dealer(Catalog(file.parts, file.replacements), file.pricing, file.tax, file.accounts)
+  terms = ReturnTerms {
+    restocking_fee: file.returns.restocking_fee,
+    final_sale: Set.of(file.returns.final_sale),
+  }
+
+  Dealer(Catalog(file.parts, file.replacements), file.pricing, file.tax, file.accounts, terms)
 }
 
 pub fn read_order(source: [u8]) -> Order fails json.Error { json.decode_strict<Order>(source) }

@@ -59,6 +59,37 @@ test "of several mistakes, the catalog's is named, then a floor's, then the firs
   expect read_dealer(source) fails catalog.Problem.replacement_loop(["ALT-100", "ALT-200"])
 }
 
+fn with_returns(terms: Str) -> List<u8> {
+  example.replace(`"tax":`, "\"returns\": {terms}, \"tax\":")
+}
+
+test "the terms for returns are optional, and so is each of their fields" {
+  expect read_dealer(example).return_terms == ReturnTerms { restocking_fee: 0, final_sale: Set() }
+  expect read_dealer(with_returns(`{}`)).return_terms == ReturnTerms {}
+  expect read_dealer(
+    with_returns(`{"restocking_fee": 100, "final_sale": ["fluids", "fluids"]}`)
+  ).return_terms == ReturnTerms { restocking_fee: 100, final_sale: Set.of(["fluids"]) }
+}
+
+test "a restocking fee is from 0 to 100" {
+  expect refusal_of(with_returns(`{"restocking_fee": 100.001}`))
+    == `"returns.restocking_fee": can't be above 100`
+  expect refusal_of(with_returns(`{"restocking_fee": -1}`))
+    == `"returns.restocking_fee": can't be negative`
+}
+
+test "the first unknown final-sale category by name is refused, after every other mistake" {
+  source = with_returns(`{"final_sale": ["tires", "fluids", "belts", "glass"]}`)
+  expect read_dealer(source) fails UnknownCategory.final_sale("belts")
+  expect read_dealer(source.replace(`"fluids": {`, `"wipers": {`)) fails UnknownCategory.terms(
+    "hillside",
+    "wipers",
+  )
+  expect read_dealer(source.replace(`"batteries": 25`, `"wipers": 25`)) fails UnknownCategory.floor(
+    "wipers"
+  )
+}
+
 test "a category that's misspelled on its only part is noticed through its floor" {
   expect refusal(`"category": "batteries"`, `"category": "batteries "`)
     == "there's a margin floor for category batteries, which no part has"

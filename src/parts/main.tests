@@ -131,3 +131,17 @@ test "a refusal is one line with no control characters, whatever a name holds" w
     expect outcome.stderr.char_list().filter(c => c.is_unsafe_to_print()) == ['\n']
   })
 }
+
+// The example dealer, with a restocking fee and a final-sale category.
+fn dealer_with_returns() -> List<u8> {
+  dealer.replace(`"tax":`, `"returns": {"restocking_fee": 10, "final_sale": ["fluids"]}, "tax":`)
+}
+
+test "a misspelled final-sale category refuses the dealer, whatever the order" with scenarios {
+  with_examples(() => {
+    write_file("dealer.json", dealer_with_returns().replace(`["fluids"]`, `["fluid"]`))
+    refusal = refused("dealer: there's a final-sale rule for category fluid, which no part has")
+    expect run_command("dealer.json order.json") == refusal
+    expect run_command("dealer.json", input: `{}`) == refusal
+  })
+}
