@@ -9,7 +9,7 @@ import ./amounts { Money, Percent, Price, Quantity, share_in_cents }
 import ./catalog { Catalog, Item, PartNumber, Substitution }
 import ./deposits { Deposit, Settlement }
 import ./pricing { Agreement, Policy, UnitPrice, keeps_margin }
-import ./receipts { ReturnTerms }
+import ./receipts { Receipt, ReceiptLine, ReturnTerms }
 
 pub data Tax { rate: Percent, on_freight: Bool = false }
 pub data Account { agreement: Agreement, tax_exempt: Bool = false }
@@ -144,6 +144,7 @@ pub data Ticket {
   lines: List<Line>,
   cores: Settlement,
   totals: Totals,
+  receipt: Receipt = Receipt { lines: [], tax: 0 },  // An older ticket's JSON has none.
 }
 
 pub Order is Json
@@ -246,7 +247,7 @@ pub fn Dealer.quote(self, order: Order) -> Ticket
 
   parts = amounts.total(lines, line => line.amount)
   prove parts.units == @parts_cents(resolution.items, @agreement_of(order.account))
-  tax: Price = if account?.tax_exempt == true { 0 } else { @tax.on(parts, order.freight) }
+  tax = @tax_for(account, parts, order.freight)
   core_charges = deposits.total_value(@deposits_on(resolution.items))
   core_credits = deposits.total_value(cores.credits.map(credit => credit.cancels))
   prove parts.units + order.freight.units + tax.units + core_charges.units
@@ -258,6 +259,7 @@ pub fn Dealer.quote(self, order: Order) -> Ticket
     lines,
     cores,
     totals: add_up(parts, order.freight, tax, core_charges, core_credits),
+    receipt: Receipt { lines: @receipt_lines(lines), tax: @tax_for(account, parts, freight: 0) },
   }
 }
 
@@ -334,6 +336,16 @@ fn Dealer.price_line(self, item: Item, account: read Account?) -> Line {
   }
 }
 
+fn Dealer.receipt_lines(self, lines: [Line]) -> List<ReceiptLine> {
+  lines.map(line => ReceiptLine {
+    part: line.part,
+    quantity: line.quantity,
+    price: line.price.charged,
+    core_charge: line.core_charge,
+    final_sale: @return_terms.is_final_sale(@catalog.parts[line.part]),
+  })
+}
+
 // Deposits come straight from the catalog, so that no price or account can affect them.
 fn Dealer.deposits_on(self, items: [Item]) -> List<Deposit> {
   claim deposits.value_in_cents(result) == @core_cents(items)
@@ -373,6 +385,10 @@ fn Dealer.all_deposits(self, earlier: [Deposit], items: [Item]) -> List<Deposit>
   claim result.size <= earlier.size + items.size
 
   earlier + @deposits_on(items)
+}
+
+fn Dealer.tax_for(self, account: read Account?, parts: Price, freight: Price) -> Price {
+  if account?.tax_exempt == true { 0 } else { @tax.on(parts, freight) }
 }
 
 // Tax is rounded once for the whole ticket. Deposits are refundable, so they aren't taxed.

@@ -54,6 +54,21 @@ test "freight is taxed if the dealer says so, and an exempt account pays no tax"
   expect dealer.quote(Order { ..order, account: "city" }).totals.tax == 0
 }
 
+test "a receipt has what each unit was charged, and no tax on freight" {
+  dealer = sample_dealer(on_freight: true)
+  order = Order { account: "garage", items: [item("OLD", 2)], freight: 12 }
+  expect dealer.quote(order).receipt == Receipt {
+    lines: [
+      ReceiptLine { part: "PUMP", quantity: 2, price: 135, core_charge: 40, final_sale: false },
+      ReceiptLine { part: "SEAL", quantity: 4, price: 2.70, core_charge: 0, final_sale: false },
+    ],
+    tax: 28.08,
+  }
+
+  expect dealer.quote(Order { ..order, account: "city" }).receipt.tax == 0
+  expect dealer.quote(Order { freight: 12 }).receipt == Receipt { lines: [], tax: 0 }
+}
+
 test "a core that comes back later is refunded, but only once" {
   dealer = sample_dealer()
   sale = dealer.quote(Order { items: [item("PUMP")] })

@@ -188,3 +188,15 @@ test "an entry with an unknown field, or half of a character, is named too" {
   expect refusal(`"BAT-48":`, `"BAT\ud800-48":`)
     == "\"parts.BAT\u{fffd}-48\": has half of a surrogate pair"
 }
+
+test "a ticket that was written before there were receipts is still read" {
+  source = `{"substitutions":[],`
+    + `"lines":[{"part":"BLT-8","description":"Flange bolt","quantity":1,`
+    + `"price":{"charged":1.70,"retail":1.70,"basis":"retail"},"amount":1.70,"core_charge":0.00}],`
+    + `"cores":{"credits":[],"uncredited_cores":[],"open_deposits":[]},`
+    + `"totals":{"parts":1.70,"freight":0.00,"tax":0.14,"core_charges":0.00,`
+    + `"core_credits":0.00,"due":1.84}}`
+
+  ticket = json.decode_strict<Ticket>(source)
+  expect ticket.totals.due == 1.84 and ticket.receipt.lines.is_empty()
+}

@@ -40,9 +40,11 @@ fn deposit_text(deposit: Deposit) -> Text {
 }
 
 fn charges_table(ticket: Ticket) -> Text {
+  final_sales = Set.of(ticket.receipt.lines.filter(line => line.final_sale).map(line => line.part))
+
   var rows: List<Row> = [headings]
   for line in ticket.lines {
-    rows.push(part_row(line))
+    rows.push(part_row(line, is_final_sale: final_sales.has(line.part)))
     if line.core_charge > 0 { rows.push(core_charge_row(line)) }
   }
 
@@ -52,7 +54,7 @@ fn charges_table(ticket: Ticket) -> Text {
   unicode.format_table(rows, [:right, :left, :left, :right, :right, :right])
 }
 
-fn part_row(line: Line) -> Row {
+fn part_row(line: Line, is_final_sale: Bool) -> Row {
   price = line.price
   var row: Row = [
     "{line.quantity}",
@@ -62,7 +64,11 @@ fn part_row(line: Line) -> Row {
     "{price.charged}",
     "{line.amount}",
   ]
-  if remark(price.basis) is some(text) { row.push(text) }
+
+  var remarks = List<Str>()
+  if remark(price.basis) is some(text) { remarks.push(text) }
+  if is_final_sale { remarks.push("final sale") }
+  if not remarks.is_empty() { row.push(remarks.join(", ")) }
   row
 }
 

@@ -2,7 +2,9 @@
 
 pub module
 
-import ./amounts { Percent }
+import json { Json }
+import ./amounts { Percent, Price, Quantity }
+import ./catalog { Part, PartNumber }
 
 pub type FeeRate = Percent where it <= 100, "can't be above 100"
 
@@ -10,3 +12,21 @@ pub data ReturnTerms {
   restocking_fee: FeeRate = 0,
   final_sale: Set<Text> = Set(),  // Parts in these categories come back only if they're defective.
 }
+
+pub fn ReturnTerms.is_final_sale(self, part: Part) -> Bool {
+  part.category is some(category) and @final_sale.has(category)
+}
+
+// No field has a default, so that a mark or a core charge that was lost isn't read as none.
+pub data ReceiptLine {
+  part: PartNumber,
+  quantity: Quantity,
+  price: Price,        // This is what one unit was charged.
+  core_charge: Price,  // This is for each unit.
+  final_sale: Bool,
+}
+
+// The tax leaves out any on freight, which is never refunded.
+pub data Receipt { lines: List<ReceiptLine>, tax: Price }
+
+pub Receipt is Json

@@ -1,6 +1,8 @@
 // These tests run the real main on a simulated machine.
+import amounts { Price, Quantity }
 import counter { Order, Ticket }
 import json
+import receipts { Receipt, ReceiptLine }
 import server/scenarios { CommandResult, run_command, write_file }
 import ../../samples { item }
 
@@ -143,5 +145,53 @@ test "a misspelled final-sale category refuses the dealer, whatever the order" w
     refusal = refused("dealer: there's a final-sale rule for category fluid, which no part has")
     expect run_command("dealer.json order.json") == refusal
     expect run_command("dealer.json", input: `{}`) == refusal
+  })
+}
+
+fn with_return_terms(scene: fn()) {
+  with_examples(() => {
+    write_file("dealer.json", dealer_with_returns())
+    scene()
+  })
+}
+
+fn sold(part: Text, quantity: Quantity, price: Price, core_charge: Price = 0) -> ReceiptLine {
+  ReceiptLine { part, quantity, price, core_charge, final_sale: false }
+}
+
+test "the example order prints as before, and its JSON has a receipt" with scenarios {
+  with_examples(() => {
+    before = run_command("dealer.json order.json")
+    write_file("dealer.json", dealer_with_returns())
+    expect run_command("dealer.json order.json") == before
+
+    sale = ticket_from("dealer.json order.json")
+    expect sale.totals.due == 586.98
+    expect sale.receipt == Receipt {
+      lines: [
+        sold("ALT-300", 2, 144, core_charge: 45),
+        sold("BAT-48", 1, 138.67, core_charge: 18),
+        sold("BLT-8", 4, 1.36),
+        sold("HRN-12", 2, 19.72),
+      ],
+      tax: 38.90,
+    }
+
+    expect json.encode(sale.receipt)
+      .contains(`{"part":"BLT-8","quantity":4,"price":1.36,"core_charge":0.00,"final_sale":false}`)
+  })
+}
+
+test "a final sale is marked on the ticket, beside any other remark, and its receipt"
+    with scenarios {
+  with_return_terms(() => {
+    oil = `{"account": "hillside", "items": [{"part": "BLT-8"}, {"part": "OIL-55"}]}`
+    expect ticket_from("dealer.json", oil).receipt.lines.map(line => line.final_sale)
+      == [false, true]
+
+    trade = run_command("dealer.json", input: oil).stdout
+    expect trade.contains(" 780.00  capped at retail, final sale\n") and trade.contains(" 1.36\n")
+    expect run_command("dealer.json", input: `{"items": [{"part": "OIL-55"}]}`).stdout
+      .contains(" 780.00  final sale\n")
   })
 }
