@@ -9,6 +9,7 @@ pub type Price = Money where it >= 0, "can't be negative"
 pub type Percent = Decimal(3) where it >= 0, "can't be negative"
 
 pub type Quantity = Int where it >= 1, "must be at least 1"
+pub type Count = Int where it >= 0
 
 pub data TooLarge {}
 

@@ -4,7 +4,7 @@ pub module
 
 part deposit_rules
 
-import ./amounts { Price, Quantity }
+import ./amounts { Count, Price, Quantity }
 import ./catalog { Catalog, Item, PartNumber, quantity_of }
 import ./matching { Fit, Pairing }
 
@@ -93,7 +93,6 @@ fn fits_of(catalog: Catalog, core: PartNumber, held: Set<PartNumber>) -> List<Fi
 
 // How much of an entry hasn't been paired off yet.
 type Left<T> { entry: T, count: Count }
-type Count = Int where it >= 0
 
 // Panics if the pairings use more of an entry than there is.
 fn apply(pairings: [Pairing], deposits: [Deposit], cores: [Item]) -> Settlement {
