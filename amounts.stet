@@ -24,7 +24,7 @@ pub fn add(a: Price, b: Price) -> Price fails TooLarge {
   a.checked_add(b) else fail TooLarge {}
 }
 
-pub fn multiply(price: Price, quantity: Quantity) -> Price fails TooLarge {
+pub fn multiply(price: Price, quantity: Count) -> Price fails TooLarge {
   claim fails == (price.units * quantity > Int.max_value())
   claim if succeeds { result == price * quantity }
 

@@ -30,3 +30,13 @@ pub data ReceiptLine {
 pub data Receipt { lines: List<ReceiptLine>, tax: Price }
 
 pub Receipt is Json
+
+// What the lines were charged, without their core charges.
+pub fn Receipt.value(self) -> Price fails amounts.TooLarge {
+  var total: Price = 0
+  for line in @lines {
+    total = amounts.add(total, amounts.multiply(line.price, line.quantity))
+  }
+
+  total
+}

@@ -1,0 +1,122 @@
+fn sold(part: PartNumber, quantity: Quantity, price: Price, core_charge: Price = 0) -> ReceiptLine {
+  ReceiptLine { part, quantity, price, core_charge, final_sale: false }
+}
+
+fn back(part: PartNumber, quantity: Quantity = 1, defective: Bool = false) -> ReturnItem {
+  ReturnItem { part, quantity, defective }
+}
+
+// The fee is 10%.
+fn refund_of(receipt: Receipt, items: [ReturnItem], open_deposits: [Deposit] = []) -> Refund {
+  take_back([Return { receipt, items }], open_deposits, 10).refunds[0]
+}
+
+fn pumps_and_seals() -> Receipt {
+  Receipt { lines: [sold("PUMP", 3, 100, core_charge: 40), sold("SEAL", 2, 50)], tax: 32 }
+}
+
+test "a return refunds the price, its share of the tax and the deposits that are open" {
+  open = [Deposit { part: "PUMP", amount: 35 }, Deposit { part: "PUMP", amount: 40 }]
+  expect refund_of(pumps_and_seals(), [back("PUMP", 2)], open) == Refund {
+    lines: [
+      ReturnedLine {
+        part: "PUMP",
+        quantity: 2,
+        defective: false,
+        price: 100,
+        amount: 200,
+        core_charge: 40,
+        deposits_refunded: 1,
+        no_open_deposit: 1,
+        deposit_amount: 40,
+      },
+    ],
+    returned_parts: 200,
+    returned_tax: 16,
+    returned_deposits: 40,
+    restocking_fee: 20,
+    receipt: Receipt {
+      lines: [sold("PUMP", 1, 100, core_charge: 40), sold("SEAL", 2, 50)],
+      tax: 16,
+    },
+  }
+}
+
+test "only the units that aren't defective pay the fee, and an emptied line is gone" {
+  given = refund_of(pumps_and_seals(), [back("SEAL"), back("SEAL", defective: true)])
+  expect given.returned_parts == 100 and given.restocking_fee == 5
+  expect given.receipt.lines == [sold("PUMP", 3, 100, core_charge: 40)]
+}
+
+test "the fee and the tax are rounded once for a return, and half a cent goes up" {
+  receipt = Receipt {
+    lines: [sold("A", 1, 0.02), sold("B", 1, 0.03), sold("C", 1, 0.05)],
+    tax: 0.01,
+  }
+
+  both = refund_of(receipt, [back("A"), back("B")])
+  expect both.returned_tax == 0.01 and both.restocking_fee == 0.01
+
+  one = refund_of(receipt, [back("B")])
+  expect one.returned_tax == 0 and one.restocking_fee == 0
+}
+
+test "a receipt with no value refunds no tax" {
+  given = refund_of(Receipt { lines: [sold("GIFT", 1, 0)], tax: 5 }, [back("GIFT")])
+  expect given.returned_tax == 0 and given.receipt == Receipt { lines: [], tax: 5 }
+}
+
+test "two returns can't refund the same deposit, and the first gets it" {
+  request = Return { receipt: pumps_and_seals(), items: [back("PUMP")] }
+  outcome = take_back([request, request], [Deposit { part: "PUMP", amount: 40 }], 0)
+  expect outcome.refunds.map(given => given.returned_deposits) == [40, 0]
+  expect outcome.open_deposits.is_empty()
+}
+
+test "a part with no core charge cancels no deposit, and isn't said to lack one" {
+  open = [Deposit { part: "SEAL", amount: 0 }, Deposit { part: "SEAL", amount: 5 }]
+  outcome = take_back([Return { receipt: pumps_and_seals(), items: [back("SEAL", 2)] }], open, 0)
+  expect outcome.open_deposits == open and outcome.refunds[0].lines[0].no_open_deposit == 0
+}
+
+fn refusal_of(requests: [Return]) -> Text {
+  _ = take_back(requests, [], 0) catch e { return "{e}" }
+  "nothing"
+}
+
+test "a refusal names the first bad return, its first bad item and the reason" {
+  receipt = Receipt {
+    lines: [sold("A", 2, 1), ReceiptLine { ..sold("OIL", 1, 9), final_sale: true }],
+    tax: 0,
+  }
+
+  good = Return { receipt, items: [back("A", 2), back("OIL", defective: true)] }
+  twice = Receipt { ..receipt, lines: receipt.lines + [sold("A", 1, 3)] }
+  (bad, message) = each(
+    (Return { receipt, items: [back("X"), back("OIL")] }, "X isn't on the receipt"),
+    (Return { receipt: twice, items: [back("X")] }, "A is listed twice on the receipt"),
+    (
+      Return { receipt, items: [back("OIL", 2), back("X")] },
+      "OIL was a final sale, and comes back only if it's defective",
+    ),
+    (
+      Return { receipt, items: [back("A"), back("A", Int.max_value())] },
+      "A has more units coming back than the receipt has",
+    ),
+  )
+
+  expect refusal_of([good, bad, bad]) == "return 2: {message}"
+}
+
+test "the largest amounts are refunded exactly, and larger ones are refused" {
+  most: Price = amounts.Money.units(Int.max_value())
+  given = refund_of(Receipt { lines: [sold("A", 1, most)], tax: most }, [back("A")])
+  expect given.returned_parts == most and given.returned_tax == most
+
+  expect refund_of(Receipt { lines: [sold("A", 2, most)], tax: 0 }, [back("A")]) fails TooLarge {}
+  expect refund_of(
+    Receipt { lines: [sold("A", 2, 1, core_charge: most)], tax: 0 },
+    [back("A", 2)],
+    [Deposit { part: "A", quantity: 2, amount: most }],
+  ) fails TooLarge {}
+}
