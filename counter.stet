@@ -10,9 +10,10 @@ import ./catalog { Catalog, Item, PartNumber, Substitution }
 import ./deposits { Deposit, Settlement }
 import ./pricing { Agreement, Policy, UnitPrice, keeps_margin }
 import ./receipts { Receipt, ReceiptLine, ReturnTerms }
+import ./refunds { BadReturn, Refund, Return }
 
 pub data Tax { rate: Percent, on_freight: Bool = false }
-pub data Account { agreement: Agreement, tax_exempt: Bool = false }
+pub data Account { agreement: Agreement, tax_exempt: Bool = false, free_returns: Bool = false }
 
 // A dealer can't be edited, so its categories are checked once, and not for each quote.
 pub type Dealer {
@@ -118,6 +119,7 @@ pub data Order {
   freight: Price = 0,
   cores: List<Item> = [],
   open_deposits: List<Deposit> = [],  // These are from the customer's last ticket.
+  returns: List<Return> = [],
 }
 
 pub data Line {
@@ -135,16 +137,22 @@ pub data Totals {
   tax: Price,
   core_charges: Price,
   core_credits: Price,
+  returned_parts: Price = 0,
+  returned_tax: Price = 0,
+  returned_deposits: Price = 0,
+  restocking_fee: Price = 0,
   due: Money,  // This is negative if the dealer owes the customer.
 }
 
+// The defaults, here and in Totals, are for JSON that was written before there were returns.
 pub data Ticket {
   account: Text?,
   substitutions: List<Substitution>,
   lines: List<Line>,
   cores: Settlement,
   totals: Totals,
-  receipt: Receipt = Receipt { lines: [], tax: 0 },  // An older ticket's JSON has none.
+  receipt: Receipt = Receipt { lines: [], tax: 0 },
+  returns: List<Refund> = [],
 }
 
 pub Order is Json
@@ -157,7 +165,7 @@ pub UnknownAccount is Shown {
 }
 
 pub fn Dealer.quote(self, order: Order) -> Ticket
-    fails UnknownAccount | catalog.Problem | amounts.TooLarge {
+    fails UnknownAccount | catalog.Problem | BadReturn | amounts.TooLarge {
   // An order is refused only for its account, by one of these steps, or for too large an amount.
   claim succeeds
     == (@serves(order.account)
@@ -242,8 +250,12 @@ pub fn Dealer.quote(self, order: Order) -> Ticket
   account = @find_account(order.account)
   resolution = @catalog.resolve(order.items)
   lines = @price_lines(resolution.items, account)
+
+  // Returns go first, and cores get only the deposits that they leave, so none is refunded twice.
+  var returned = refunds.take_back(order.returns, order.open_deposits, @return_terms.restocking_fee)
+  if account?.free_returns == true { returned.waive_fees() }
   cores =
-    deposits.settle(@catalog, @all_deposits(order.open_deposits, resolution.items), order.cores)
+    deposits.settle(@catalog, @all_deposits(returned.open_deposits, resolution.items), order.cores)
 
   parts = amounts.total(lines, line => line.amount)
   prove parts.units == @parts_cents(resolution.items, @agreement_of(order.account))
@@ -258,8 +270,9 @@ pub fn Dealer.quote(self, order: Order) -> Ticket
     substitutions: resolution.substitutions,
     lines,
     cores,
-    totals: add_up(parts, order.freight, tax, core_charges, core_credits),
+    totals: add_up(parts, order.freight, tax, core_charges, core_credits, returned.refunds),
     receipt: Receipt { lines: @receipt_lines(lines), tax: @tax_for(account, parts, freight: 0) },
+    returns: returned.refunds,
   }
 }
 
@@ -269,11 +282,46 @@ fn add_up(
   tax: Price,
   core_charges: Price,
   core_credits: Price,
+  returns: [Refund],
 ) -> Totals {
-  claim fails == (parts.units + freight.units + tax.units + core_charges.units > Int.max_value())
+  claim fails
+    == (parts.units
+          + freight.units
+          + tax.units
+          + core_charges.units
+          + returns.sum(refund => refund.restocking_fee.units)
+        > Int.max_value()
+      or core_credits.units
+          + returns.sum(refund => refund.returned_parts.units)
+          + returns.sum(refund => refund.returned_tax.units)
+          + returns.sum(refund => refund.returned_deposits.units)
+        > Int.max_value())
 
-  charges = amounts.add(amounts.add(parts, freight), amounts.add(tax, core_charges))
-  Totals { parts, freight, tax, core_charges, core_credits, due: charges - core_credits }
+  returned_parts = amounts.total(returns, refund => refund.returned_parts)
+  returned_tax = amounts.total(returns, refund => refund.returned_tax)
+  returned_deposits = amounts.total(returns, refund => refund.returned_deposits)
+  restocking_fee = amounts.total(returns, refund => refund.restocking_fee)
+
+  // Each side has to fit by itself, so that a lower price can't be what makes `due` too large.
+  sale = amounts.add(amounts.add(parts, freight), amounts.add(tax, core_charges))
+  charges = amounts.add(sale, restocking_fee)
+  credits = amounts.add(
+    amounts.add(returned_parts, returned_tax),
+    amounts.add(returned_deposits, core_credits),
+  )
+
+  Totals {
+    parts,
+    freight,
+    tax,
+    core_charges,
+    core_credits,
+    returned_parts,
+    returned_tax,
+    returned_deposits,
+    restocking_fee,
+    due: charges - credits,
+  }
 }
 
 // A misspelled account is refused, since treating it as retail would overcharge the customer.

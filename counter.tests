@@ -104,6 +104,29 @@ test "a total is refused only when it's a cent too large" {
   expect dealer.quote(Order { ..order, freight: order.freight + 0.01 }) fails amounts.TooLarge {}
 }
 
+test "returns are refused when what's charged, or what's paid back, is a cent too large" {
+  sample = sample_dealer()
+  terms = ReturnTerms { restocking_fee: 100 }
+  dealer = Dealer(sample.catalog, sample.pricing, sample.tax, sample.accounts, terms)
+  most: Price = Money.units(Int.max_value())
+  line = ReceiptLine { part: "X", quantity: 1, price: most - 1, core_charge: 0, final_sale: false }
+  request = Return {
+    receipt: Receipt { lines: [line], tax: 1 },
+    items: [refunds.ReturnItem { part: "X" }],
+  }
+
+  order = Order { returns: [request], freight: 1 }
+  expect dealer.quote(order).totals.due == 0
+  expect dealer.quote(Order { ..order, freight: 1.01 }) fails amounts.TooLarge {}
+
+  cent = Deposit { part: "PUMP", amount: 0.01 }
+  expect dealer.quote(Order {
+    ..order,
+    cores: [item("PUMP")],
+    open_deposits: [cent],
+  }) fails amounts.TooLarge {}
+}
+
 table Number | text: PartNumber {
   old_number | "OLD"
   pump       | "PUMP"

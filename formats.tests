@@ -200,3 +200,15 @@ test "a ticket that was written before there were receipts is still read" {
   ticket = json.decode_strict<Ticket>(source)
   expect ticket.totals.due == 1.84 and ticket.receipt.lines.is_empty()
 }
+
+test "a returned item needs only its part, but a receipt needs every field" {
+  source = `{"returns": [{"items": [{"part": "A"}], "receipt": {"tax": 0, "lines": [`
+    + `{"part": "A", "quantity": 1, "price": 1, "core_charge": 0, "final_sale": true}]}}]}`
+
+  returned = read_order(source).returns[0].items[0]
+  expect returned.quantity == 1 and not returned.defective
+  expect read_order(source.replace(`, "final_sale": true`, "")) fails json.Error {
+    path: "returns[0].receipt.lines[0].final_sale",
+    ..,
+  }
+}

@@ -59,6 +59,10 @@ pub fn take_back(requests: [Return], open_deposits: [Deposit], fee: FeeRate) -> 
   Outcome { refunds, open_deposits: ledger.remaining() }
 }
 
+pub fn Outcome.waive_fees(edit self) {
+  for edit given in @refunds { given.restocking_fee = 0 }
+}
+
 fn refund(request: Return, number: Int, fee: FeeRate, edit ledger: Ledger) -> Refund {
   receipt = request.receipt
   value = receipt.value()

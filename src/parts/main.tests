@@ -1,8 +1,10 @@
 // These tests run the real main on a simulated machine.
-import amounts { Price, Quantity }
+import amounts { Money, Price, Quantity }
 import counter { Order, Ticket }
+import deposits { Deposit }
 import json
 import receipts { Receipt, ReceiptLine }
+import refunds { Return, ReturnItem }
 import server/scenarios { CommandResult, run_command, write_file }
 import ../../samples { item }
 
@@ -193,5 +195,165 @@ test "a final sale is marked on the ticket, beside any other remark, and its rec
     expect trade.contains(" 780.00  capped at retail, final sale\n") and trade.contains(" 1.36\n")
     expect run_command("dealer.json", input: `{"items": [{"part": "OIL-55"}]}`).stdout
       .contains(" 780.00  final sale\n")
+  })
+}
+
+fn back(part: Text, quantity: Quantity = 1, defective: Bool = false) -> ReturnItem {
+  ReturnItem { part, quantity, defective }
+}
+
+fn ticket_for(next: Order) -> Ticket { ticket_from("dealer.json", json.encode(next)) }
+fn outcome_of(next: Order) -> CommandResult { run_command("dealer.json", input: json.encode(next)) }
+
+// Brings some of the example order back, with its receipt and its open deposits.
+fn example_return(items: [ReturnItem]) -> Order {
+  sale = ticket_from("dealer.json order.json")
+  Order {
+    account: "hillside",
+    returns: [Return { receipt: sale.receipt, items }],
+    open_deposits: sale.cores.open_deposits,
+  }
+}
+
+// The parts, tax and deposits that are refunded, the fee, and what's due.
+fn Ticket.refunded(self) -> List<Money> {
+  [
+    @totals.returned_parts,
+    @totals.returned_tax,
+    @totals.returned_deposits,
+    @totals.restocking_fee,
+    @totals.due,
+  ]
+}
+
+test "a returned part refunds its deposit, and a core can't refund it again" with scenarios {
+  with_return_terms(() => {
+    next = example_return([back("ALT-300")])
+    ticket = ticket_for(next)
+    expect ticket.refunded() == [144, 11.88, 45, 14.40, -186.48]
+    expect ticket.returns[0].receipt.lines[0] == sold("ALT-300", 1, 144, core_charge: 45)
+    expect ticket.returns[0].receipt.tax == 27.02
+    expect ticket.cores.open_deposits == [Deposit { part: "BAT-48", amount: 18 }]
+
+    with_core = ticket_for(Order { ..next, cores: [item("ALT-100")] })
+    expect with_core.totals.due == -186.48 and with_core.cores.uncredited_cores == [item("ALT-100")]
+  })
+}
+
+test "the rest comes back on the receipt that's left" with scenarios {
+  with_return_terms(() => {
+    first = ticket_for(example_return([back("ALT-300")]))
+    items = [back("ALT-300"), back("BAT-48"), back("BLT-8", 4), back("HRN-12", 2)]
+    rest = ticket_for(Order {
+      account: "hillside",
+      returns: [Return { receipt: first.returns[0].receipt, items }],
+      open_deposits: first.cores.open_deposits,
+    })
+
+    expect rest.refunded() == [327.55, 27.02, 18, 32.76, -339.81]
+    expect rest.returns[0].lines.map(line => line.no_open_deposit) == [1, 0, 0, 0]
+    expect rest.returns[0].receipt == Receipt { lines: [], tax: 0 }
+  })
+}
+
+test "a defective part is exchanged for nothing" with scenarios {
+  with_return_terms(() => {
+    exchange = Order {
+      ..example_return([back("BAT-48", defective: true)]),
+      items: [item("BAT-48")],
+    }
+
+    ticket = ticket_for(exchange)
+    expect (ticket.totals.parts, ticket.totals.tax, ticket.totals.core_charges)
+      == (138.67, 11.44, 18)
+    expect ticket.refunded() == [138.67, 11.44, 18, 0, 0]
+    expect ticket.receipt
+      == Receipt { lines: [sold("BAT-48", 1, 138.67, core_charge: 18)], tax: 11.44 }
+
+    with_core = ticket_for(Order { ..exchange, cores: [item("BAT-48")] })
+    expect with_core.totals.due == -18
+    expect with_core.cores.open_deposits == [Deposit { part: "ALT-300", amount: 45 }]
+
+    // The return can't take the new battery's deposit.
+    expect ticket_for(Order { ..exchange, open_deposits: [] }).refunded()
+      == [138.67, 11.44, 0, 0, 18]
+  })
+}
+
+test "a refund goes by the receipt, and only the fee by today's terms" with scenarios {
+  with_return_terms(() => {
+    next = Order { ..example_return([back("HRN-12", 2)]), open_deposits: [] }
+    write_file(
+      "dealer.json",
+      dealer_with_returns()
+        .replace(`"HRN-12": {`, `"HRN-14": {`)
+        .replace("14.50", "30.00")
+        .replace(`"replacements": {`, `"replacements": {"HRN-12": [{"part": "HRN-14"}],`)
+        .replace("8.25", "10")
+        .replace(`"hillside": {`, `"hillside": {"free_returns": true,`),
+    )
+
+    expect ticket_for(next).refunded() == [39.44, 3.25, 0, 0, -42.69]
+    expect ticket_for(next).returns[0].restocking_fee == 0
+    expect ticket_for(Order { ..next, account: none }).refunded() == [39.44, 3.25, 0, 3.94, -38.75]
+
+    // The example order now sells HRN-14, which can't come back under its old number.
+    expect outcome_of(example_return([back("HRN-12")]))
+      == refused("order: return 1: HRN-12 isn't on the receipt")
+  })
+}
+
+test "one order returns parts on two receipts" with scenarios {
+  with_return_terms(() => {
+    bolts = ticket_for(Order { items: [item("BLT-8", 3)] }).receipt
+    harness = ticket_for(Order { account: "city-fleet", items: [item("HRN-12")] }).receipt
+    expect bolts.tax == 0.42 and harness == Receipt { lines: [sold("HRN-12", 1, 18.13)], tax: 0 }
+
+    ticket = ticket_for(Order {
+      account: "city-fleet",
+      returns: [
+        Return { receipt: bolts, items: [back("BLT-8")] },
+        Return { receipt: harness, items: [back("HRN-12")] },
+      ],
+    })
+
+    expect ticket.refunded() == [19.83, 0.14, 0, 1.98, -17.99]
+    expect ticket.returns.map(refund => refund.returned_parts) == [1.70, 18.13]
+  })
+}
+
+test "a final sale comes back only if it's defective, whatever today's terms" with scenarios {
+  with_return_terms(() => {
+    receipt = ticket_for(Order { account: "hillside", items: [item("OIL-55")] }).receipt
+    if each(false, true) { write_file("dealer.json", dealer) }
+
+    var next = Order { account: "hillside", returns: [Return { receipt, items: [back("OIL-55")] }] }
+    expect outcome_of(next)
+      == refused("order: return 1: OIL-55 was a final sale, and comes back only if it's defective")
+
+    next.returns[0].items[0].defective = true
+    expect ticket_for(next).totals.due == -844.35
+  })
+}
+
+test "a part that was sold before its category became final sale still comes back" with scenarios {
+  with_examples(() => {
+    receipt = ticket_for(Order { items: [item("OIL-55")] }).receipt
+    write_file("dealer.json", dealer_with_returns())
+    expect ticket_for(Order { returns: [Return { receipt, items: [back("OIL-55")] }] }).refunded()
+      == [780, 64.35, 0, 78, -766.35]
+  })
+}
+
+test "a bad return prints no ticket" with scenarios {
+  with_return_terms(() => {
+    expect outcome_of(example_return([back("ALT-100")]))
+      == refused("order: return 1: ALT-100 isn't on the receipt")
+    expect outcome_of(example_return([back("BLT-8", 3), back("BLT-8", 2, defective: true)]))
+      == refused("order: return 1: BLT-8 has more units coming back than the receipt has")
+
+    var twice = example_return([back("HRN-12")])
+    twice.returns[0].receipt.lines.push(sold("BLT-8", 4, 1.36))
+    expect outcome_of(twice) == refused("order: return 1: BLT-8 is listed twice on the receipt")
   })
 }
