@@ -9,6 +9,7 @@ import ./catalog { Item, Substitution }
 import ./counter { Line, Ticket, Totals }
 import ./deposits { Credit, Deposit }
 import ./pricing { Basis }
+import ./refunds { ReturnedLine }
 
 type Row = List<Text>
 
@@ -19,6 +20,7 @@ pub fn ticket_text(ticket: Ticket) -> Text fails amounts.TooLarge {
   "Parts ticket: {printf.replace_control_chars(customer)}\n"
     + section("Substitutions", ticket.substitutions.map(substitution_text))
     + "\n{charges_table(ticket)}"
+    + section("Returned parts with no open deposit", parts_without_deposits(ticket).map(item_text))
     + section("Cores with no deposit to cancel", ticket.cores.uncredited_cores.map(item_text))
     + section("Deposits still open", ticket.cores.open_deposits.map(deposit_text))
 }
@@ -27,6 +29,19 @@ pub fn ticket_text(ticket: Ticket) -> Text fails amounts.TooLarge {
 fn section(title: Str, entries: [Text]) -> Text {
   if entries.is_empty() { return "" }
   "\n{title}\n" + entries.map(entry => "  {printf.replace_control_chars(entry)}\n").join("")
+}
+
+fn parts_without_deposits(ticket: Ticket) -> List<Item> {
+  var items = List<Item>()
+  for refund in ticket.returns {
+    for line in refund.lines {
+      if line.no_open_deposit > 0 {
+        items.push(Item { part: line.part, quantity: line.no_open_deposit })
+      }
+    }
+  }
+
+  items
 }
 
 fn item_text(item: Item) -> Text { "{item.quantity} x {item.part}" }
@@ -48,9 +63,16 @@ fn charges_table(ticket: Ticket) -> Text {
     if line.core_charge > 0 { rows.push(core_charge_row(line)) }
   }
 
+  for refund in ticket.returns {
+    for line in refund.lines {
+      rows.push(returned_row(line))
+      if line.deposits_refunded > 0 { rows.push(returned_deposit_row(line)) }
+    }
+  }
+
   rows += ticket.cores.credits.map(credit_row)
   rows.push([])
-  rows += total_rows(ticket.totals)
+  rows += total_rows(ticket.totals, has_returns: not ticket.returns.is_empty())
   unicode.format_table(rows, [:right, :left, :left, :right, :right, :right])
 }
 
@@ -84,6 +106,25 @@ fn core_charge_row(line: Line) -> Row {
   deposit_row(deposit, "Core charge", sign: 1)
 }
 
+// A receipt has no description, and the catalog may have dropped the part.
+fn returned_row(line: ReturnedLine) -> Row {
+  var row: Row = [
+    "{line.quantity}",
+    line.part,
+    "Part returned",
+    "",
+    "{-line.price}",
+    "{-line.amount}",
+  ]
+  if line.defective { row.push("defective") }
+  row
+}
+
+fn returned_deposit_row(line: ReturnedLine) -> Row {
+  deposit = Deposit { part: line.part, quantity: line.deposits_refunded, amount: line.core_charge }
+  deposit_row(deposit, "Deposit refunded", sign: -1)
+}
+
 fn credit_row(credit: Credit) -> Row {
   deposit_row(credit.cancels, "Core returned: {credit.core}", sign: -1)
 }
@@ -99,15 +140,26 @@ fn deposit_row(deposit: Deposit, label: Str, sign: Int) -> Row {
   ]
 }
 
-fn total_rows(totals: Totals) -> List<Row> {
-  [
+fn total_rows(totals: Totals, has_returns: Bool) -> List<Row> {
+  var rows: List<Row> = [
     total_row("Parts", totals.parts),
     total_row("Freight", totals.freight),
     total_row("Tax", totals.tax),
     total_row("Core charges", totals.core_charges),
     total_row("Core credits", -totals.core_credits),
-    total_row(if totals.due < 0 { "Refund due" } else { "Total due" }, totals.due.abs()),
   ]
+
+  if has_returns {
+    rows += [
+      total_row("Returned parts", -totals.returned_parts),
+      total_row("Returned tax", -totals.returned_tax),
+      total_row("Returned deposits", -totals.returned_deposits),
+      total_row("Restocking fee", totals.restocking_fee),
+    ]
+  }
+
+  rows.push(total_row(if totals.due < 0 { "Refund due" } else { "Total due" }, totals.due.abs()))
+  rows
 }
 
 fn total_row(label: Str, amount: Money) -> Row { ["", "", label, "", "", "{amount}"] }

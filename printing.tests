@@ -1,5 +1,7 @@
 import ./counter { Account, Dealer, Order }
 import ./pricing { Agreement, Terms }
+import ./receipts { Receipt, ReceiptLine, ReturnTerms }
+import ./refunds { Return, ReturnItem }
 import ./samples { item, sample_dealer }
 
 fn printed(order: Order) -> Text { ticket_text(sample_dealer().quote(order)) }
@@ -62,4 +64,59 @@ test "a trade price that isn't the agreed one says why" {
 test "a part number can't add a line to the ticket" {
   forged = printed(Order { cores: [item("X\nTotal due 0.00")] })
   expect forged.lines().size == printed(Order { cores: [item("X")] }).lines().size
+}
+
+test "a ticket shows the parts that came back, their deposits and the four totals" {
+  sample = sample_dealer()
+  terms = ReturnTerms { restocking_fee: 10 }
+  dealer = Dealer(sample.catalog, sample.pricing, sample.tax, sample.accounts, terms)
+  sale = dealer.quote(Order { items: [item("OLD", 3)], cores: [item("PUMP")] })
+  items = [ReturnItem { part: "PUMP", quantity: 3 }, ReturnItem { part: "SEAL", defective: true }]
+  order = Order {
+    items: [item("SEAL")],
+    open_deposits: sale.cores.open_deposits,
+    returns: [Return { receipt: sale.receipt, items }],
+  }
+
+  expect ticket_text(dealer.quote(order)) == """
+    Parts ticket: retail
+
+    Qty  Part  Description        Retail     Each   Amount
+      1  SEAL  Seal                 3.00     3.00     3.00
+      3  PUMP  Part returned              -150.00  -450.00
+      2  PUMP  Deposit refunded            -40.00   -80.00
+      1  SEAL  Part returned                -3.00    -3.00  defective
+
+               Parts                                  3.00
+               Freight                                0.00
+               Tax                                    0.30
+               Core charges                           0.00
+               Core credits                           0.00
+               Returned parts                      -453.00
+               Returned tax                         -45.30
+               Returned deposits                    -80.00
+               Restocking fee                        45.00
+               Refund due                           530.00
+
+    Returned parts with no open deposit
+      1 x PUMP
+
+    """
+}
+
+// The part is free, and has a core charge but no open deposit.
+fn printed_return(part: Text) -> Text {
+  line = ReceiptLine { part, quantity: 1, price: 0, core_charge: 5, final_sale: false }
+  receipt = Receipt { lines: [line], tax: 0 }
+  printed(Order { returns: [Return { receipt, items: [ReturnItem { part }] }] })
+}
+
+test "a return that refunds nothing still shows its totals" {
+  expect printed_return("X")
+    .lines()
+    .any(line => line.words().list() == ["Returned", "parts", "0.00"])
+}
+
+test "a part number on a receipt can't add a line to the ticket" {
+  expect printed_return("X\nTotal due 0.00").lines().size == printed_return("X").lines().size
 }

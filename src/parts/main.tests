@@ -235,6 +235,10 @@ test "a returned part refunds its deposit, and a core can't refund it again" wit
     expect ticket.returns[0].receipt.tax == 27.02
     expect ticket.cores.open_deposits == [Deposit { part: "BAT-48", amount: 18 }]
 
+    expect outcome_of(next).stdout
+      .lines()
+      .any(line => line.words().list() == ["Refund", "due", "186.48"])
+
     with_core = ticket_for(Order { ..next, cores: [item("ALT-100")] })
     expect with_core.totals.due == -186.48 and with_core.cores.uncredited_cores == [item("ALT-100")]
   })
@@ -244,12 +248,15 @@ test "the rest comes back on the receipt that's left" with scenarios {
   with_return_terms(() => {
     first = ticket_for(example_return([back("ALT-300")]))
     items = [back("ALT-300"), back("BAT-48"), back("BLT-8", 4), back("HRN-12", 2)]
-    rest = ticket_for(Order {
+    next = Order {
       account: "hillside",
       returns: [Return { receipt: first.returns[0].receipt, items }],
       open_deposits: first.cores.open_deposits,
-    })
+    }
 
+    expect outcome_of(next).stdout.ends_with("Returned parts with no open deposit\n  1 x ALT-300\n")
+
+    rest = ticket_for(next)
     expect rest.refunded() == [327.55, 27.02, 18, 32.76, -339.81]
     expect rest.returns[0].lines.map(line => line.no_open_deposit) == [1, 0, 0, 0]
     expect rest.returns[0].receipt == Receipt { lines: [], tax: 0 }
