@@ -120,3 +120,113 @@ test "the largest amounts are refunded exactly, and larger ones are refused" {
     [Deposit { part: "A", quantity: 2, amount: most }],
   ) fails TooLarge {}
 }
+
+table Number | text: PartNumber {
+  a          | "A"
+  b          | "B"
+  c          | "C"
+}
+
+type Few = Int where 1 <= it <= 4
+type Dollars = Int where 0 <= it <= 2
+type Sale { quantity: Few, cents: u16, deposit: Dollars, is_final: Bool }
+type Held { number: Number, quantity: Few, deposit: Dollars }
+type Brought { number: Number, quantity: Few, is_defective: Bool }
+
+fn in_cents(count: Int) -> Price { amounts.Money.units(count) }
+
+fn rounded(numerator: Int, denominator: Int) -> Int {
+  (2 * numerator + denominator) / (2 * denominator)
+}
+
+// A plain model of one receipt and the open deposits, which keeps each unit by itself.
+type Model { units: List<ReceiptLine>, tax: Int, deposits: List<Deposit> }
+
+fn Model.new(receipt: Receipt, open_deposits: [Deposit]) -> Model {
+  Model {
+    units: receipt.lines.flat_map(line => List.filled(line.quantity, ReceiptLine {
+      ..line,
+      quantity: 1,
+    })),
+    tax: receipt.tax.units,
+    deposits: open_deposits.flat_map(open => List.filled(open.quantity, Deposit {
+      ..open,
+      quantity: 1,
+    })),
+  }
+}
+
+// Returns the cents for parts, tax, deposits and a fee of 12.5%, or none for a refusal.
+fn Model.take_back(edit self, items: [ReturnItem]) -> [Int; 4]? {
+  value = @units.sum(unit => unit.price.units)
+  var parts = 0, restocked = 0, deposits = 0
+  for item in items {
+    for _ in 0..item.quantity {
+      unit = @units.remove(try @units.find_where(left => left.part == item.part))
+      if unit.final_sale and not item.defective { return none }
+      parts += unit.price.units
+      if not item.defective { restocked += unit.price.units }
+
+      paid = Deposit { part: unit.part, amount: unit.core_charge }
+      if paid.amount > 0 and @deposits.find(paid) is some(at) {
+        deposits += @deposits.remove(at).amount.units
+      }
+    }
+  }
+
+  tax = if value == 0 { 0 } else { rounded(@tax * parts, value) }
+  @tax -= tax
+  [parts, tax, deposits, rounded(restocked, 8)]
+}
+
+test "split returns match a model, and come to exactly the first receipt" (
+  sales: [Sale; 3],
+  tax: u16,
+  held: [Held; 5],
+  visits: List<[Brought; 2]>,
+) {
+  var first = Receipt { lines: [], tax: in_cents(tax) }
+  for at, sale in sales {
+    line =
+      sold(Number.all[at].text, sale.quantity, in_cents(sale.cents), in_cents(100 * sale.deposit))
+    first.lines.push(ReceiptLine { ..line, final_sale: sale.is_final })
+  }
+
+  var receipt = copy first, parts_back: Price = 0, tax_back: Price = 0
+  var open = held.map(entry => {
+    Deposit {
+      part: entry.number.text,
+      quantity: entry.quantity,
+      amount: in_cents(100 * entry.deposit),
+    }
+  })
+
+  for visit in visits {
+    items = visit.map(brought => back(brought.number.text, brought.quantity, brought.is_defective))
+    var model = Model(receipt, open)
+    expected = model.take_back(items) else {
+      expect take_back([Return { receipt, items }], open, 12.5) fails BadReturn { number: 1, .. }
+      continue
+    }
+
+    outcome = take_back([Return { receipt, items }], open, 12.5)
+    given = outcome.refunds[0]
+    expect [
+      given.returned_parts,
+      given.returned_tax,
+      given.returned_deposits,
+      given.restocking_fee,
+    ].map(amount => amount.units) == expected
+    expect Model(given.receipt, outcome.open_deposits) == model
+
+    parts_back += given.returned_parts
+    tax_back += given.returned_tax
+    receipt = given.receipt
+    open = outcome.open_deposits
+  }
+
+  rest =
+    refund_of(receipt, receipt.lines.map(line => back(line.part, line.quantity, defective: true)))
+  expect rest.receipt.lines.is_empty() and parts_back + rest.returned_parts == first.value()
+  expect tax_back + rest.returned_tax == if first.value() == 0 { 0 } else { first.tax }
+}
