@@ -54,6 +54,9 @@ table explanation(reason: Reason) -> Str {
 // Refunds each return in turn. They share the open deposits, so none is refunded twice.
 pub fn take_back(requests: [Return], open_deposits: [Deposit], fee: FeeRate) -> Outcome
     fails BadReturn | TooLarge {
+  // Most orders have no returns, and a ledger would double the time for one with many deposits.
+  if requests.is_empty() { return Outcome { refunds: [], open_deposits } }
+
   var ledger = Ledger(open_deposits), refunds = List<Refund>()
   for at, request in requests { refunds.push(refund(request, at + 1, fee, edit ledger)) }
   Outcome { refunds, open_deposits: ledger.remaining() }
