@@ -33,6 +33,9 @@ pub Receipt is Json
 
 // What the lines were charged, without their core charges.
 pub fn Receipt.value(self) -> Price fails amounts.TooLarge {
+  claim fails == (cents_on(@lines) > Int.max_value())
+  claim if succeeds { result.units == cents_on(@lines) }
+
   var total: Price = 0
   for line in @lines {
     total = amounts.add(total, amounts.multiply(line.price, line.quantity))
@@ -40,3 +43,14 @@ pub fn Receipt.value(self) -> Price fails amounts.TooLarge {
 
   total
 }
+
+pub spec fn cents_on(lines: [ReceiptLine]) -> Int {
+  lines.sum(line => line.price.units * line.quantity)
+}
+
+pub spec fn units_on(lines: [ReceiptLine], part: PartNumber) -> Int {
+  lines.sum(line => if line.part == part { line.quantity } else { 0 })
+}
+
+// Tax on lines with no value could never be refunded. Only a made-up receipt has any.
+pub spec fn Receipt.has_no_stray_tax(self) -> Bool { cents_on(@lines) > 0 or @tax == 0 }

@@ -2,11 +2,13 @@
 
 pub module
 
-import ./amounts { Count, Price, Quantity, TooLarge }
+part refund_rules
+
+import ./amounts { Count, Price, Quantity, TooLarge, share_in_cents }
 import ./catalog { PartNumber }
-import ./deposits { Deposit }
+import ./deposits { Deposit, units_held, value_in_cents }
 import ./ledger { Ledger }
-import ./receipts { FeeRate, Receipt, ReceiptLine }
+import ./receipts { FeeRate, Receipt, ReceiptLine, cents_on, units_on }
 
 pub data ReturnItem { part: PartNumber, quantity: Quantity = 1, defective: Bool = false }
 pub data Return { receipt: Receipt, items: List<ReturnItem> }
@@ -54,11 +56,43 @@ table explanation(reason: Reason) -> Str {
 // Refunds each return in turn. They share the open deposits, so none is refunded twice.
 pub fn take_back(requests: [Return], open_deposits: [Deposit], fee: FeeRate) -> Outcome
     fails BadReturn | TooLarge {
+  claim if can_take_back(requests, open_deposits) { succeeds }
+  claim if fails BadReturn(mistake) { mistake.is_in(requests) }
+  claim if succeeds { are_refunds_for(result.refunds, requests, fee) }
+  claim if succeeds {
+    accounts_for_deposits(result.refunds, result.open_deposits, open_deposits)
+  }
+
+  claim if succeeds {
+    deposit_cents(result.refunds) + value_in_cents(result.open_deposits)
+      == value_in_cents(open_deposits)
+  }
+
+  claim if requests.is_empty() {
+    succeeds and result.refunds.is_empty() and result.open_deposits == open_deposits
+  }
+
   // Most orders have no returns, and a ledger would double the time for one with many deposits.
   if requests.is_empty() { return Outcome { refunds: [], open_deposits } }
 
   var ledger = Ledger(open_deposits), refunds = List<Refund>()
-  for at, request in requests { refunds.push(refund(request, at + 1, fee, edit ledger)) }
+  for at, request in requests {
+    invariant refunds.size == at and every done, given in refunds {
+      requests[done].is_allowed() and given.answers(requests[done]) and given.has_fee(fee)
+    }
+
+    invariant deposit_cents(refunds) + ledger.open_cents() == value_in_cents(open_deposits)
+    invariant every given in refunds { misses_no_deposit(given.lines, ledger) }
+    invariant every part: PartNumber {
+      every amount: Price {
+        deposits_refunded(refunds, part, amount) + ledger.open_units(part, amount)
+          == units_held(open_deposits, part, amount)
+      }
+    }
+
+    refunds.push(refund(request, at + 1, fee, edit ledger))
+  }
+
   Outcome { refunds, open_deposits: ledger.remaining() }
 }
 
@@ -67,6 +101,20 @@ pub fn Outcome.waive_fees(edit self) {
 }
 
 fn refund(request: Return, number: Int, fee: FeeRate, edit ledger: Ledger) -> Refund {
+  claim if fails BadReturn(mistake) {
+    mistake.number == number and request.has_mistake(mistake.part, mistake.reason)
+  }
+
+  claim if fails TooLarge(_) {
+    max(cents_on(request.receipt.lines), (old ledger).open_cents()) > Int.max_value()
+  }
+
+  claim if succeeds {
+    request.is_allowed() and result.answers(request) and result.has_fee(fee)
+  }
+
+  claim if succeeds { were_canceled(result.lines, old ledger, ledger) }
+
   receipt = request.receipt
   value = receipt.value()
   (lines, lines_left) = take_items(request, number, edit ledger)
@@ -86,6 +134,7 @@ fn refund(request: Return, number: Int, fee: FeeRate, edit ledger: Ledger) -> Re
 // The last units take all of the tax that's left, so no cent is lost to rounding.
 fn tax_share(tax: Price, returned: Price, value: Price) -> Price {
   require returned <= value
+  claim result.units == tax_cents(tax.units, returned.units, value.units) and result <= tax
 
   if value == 0 { return 0 }
   tax.mul_div(returned.units, value.units, :half_up) else never
@@ -94,17 +143,59 @@ fn tax_share(tax: Price, returned: Price, value: Price) -> Price {
 // How many of a line's units haven't come back yet.
 type Left { line: ReceiptLine, count: Count }
 
+spec fn cents_left(stock: [Left]) -> Int { stock.sum(left => left.line.price.units * left.count) }
+
+spec fn units_left(stock: [Left], part: PartNumber) -> Int {
+  stock.sum(left => if left.line.part == part { left.count } else { 0 })
+}
+
 // Returns the lines that came back, and those that stay on the receipt.
 fn take_items(
   request: Return,
   number: Int,
   edit ledger: Ledger,
 ) -> (List<ReturnedLine>, List<ReceiptLine>) {
+  claim if fails BadReturn(mistake) {
+    mistake.number == number and request.has_mistake(mistake.part, mistake.reason)
+  }
+
+  claim if fails TooLarge(_) {
+    max(cents_on(request.receipt.lines), (old ledger).open_cents()) > Int.max_value()
+  }
+
+  claim if succeeds { request.is_allowed() }
+  claim if succeeds { are_lines_for(result.0, request.items, request.receipt) }
+  claim if succeeds { divides(request.receipt, result.0, result.1) }
+  claim if succeeds { were_canceled(result.0, old ledger, ledger) }
+
   positions = positions_by_part(request.receipt.lines, number)
 
   var returned = List<ReturnedLine>()
   var stock = request.receipt.lines.map(line => Left { line, count: line.quantity })
-  for item in request.items {
+  for at, item in request.items {
+    spec lines = request.receipt.lines
+
+    invariant stock.size == lines.size and every place, left in stock { left.line == lines[place] }
+    invariant every place, left in stock {
+      left.count + units_asked(request.items[..at], left.line.part) == left.line.quantity
+    }
+
+    invariant every done in request.items[..at] {
+      positions.has(done.part) and (done.defective or not lines[positions[done.part]].final_sale)
+    }
+
+    invariant are_lines_for(returned, request.items[..at], request.receipt)
+    invariant returned.sum(line => line.amount.units) + cents_left(stock) == cents_on(lines)
+    invariant every part: PartNumber {
+      units_returned(returned, part) == units_asked(request.items[..at], part)
+    }
+
+    invariant every part: PartNumber {
+      units_returned(returned, part) + units_left(stock, part) == units_on(lines, part)
+    }
+
+    invariant were_canceled(returned, old ledger, ledger)
+
     part = item.part
     position = positions.get(part) else fail BadReturn { number, part, reason: :not_on_receipt }
     edit left = stock[position]
@@ -121,8 +212,31 @@ fn take_items(
 }
 
 fn positions_by_part(lines: [ReceiptLine], number: Int) -> Map<PartNumber, Size> {
+  claim if fails BadReturn(mistake) {
+    mistake.number == number
+      and mistake.reason == :listed_twice
+      and is_listed_twice(lines, mistake.part)
+  }
+
+  claim if succeeds {
+    every at, line in lines { result.get(line.part) == at }
+  }
+
+  claim if succeeds {
+    every part, at in result {
+      at < lines.size and lines[at].part == part and units_on(lines, part) == lines[at].quantity
+    }
+  }
+
   var positions = Map<PartNumber, Size>()
   for at, line in lines {
+    invariant every done in 0..at { positions.get(lines[done].part) == done }
+    invariant every part, done in positions { done < at and lines[done].part == part }
+    invariant every part: PartNumber {
+      units_on(lines[..at], part)
+        == if positions.get(part) is some(done) { lines[done].quantity } else { 0 }
+    }
+
     if positions.has(line.part) {
       fail BadReturn { number, part: line.part, reason: :listed_twice }
     }
@@ -150,6 +264,12 @@ fn returned_line(item: ReturnItem, sold: ReceiptLine, edit ledger: Ledger) -> Re
 }
 
 fn remaining_lines(stock: [Left]) -> List<ReceiptLine> {
+  claim cents_on(result) == cents_left(stock)
+  claim every part: PartNumber { units_on(result, part) == units_left(stock, part) }
+  claim every line in result {
+    any left in stock { line == ReceiptLine { ..left.line, quantity: line.quantity } }
+  }
+
   var lines = List<ReceiptLine>()
   for left in stock {
     if left.count > 0 {
