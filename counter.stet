@@ -84,6 +84,10 @@ pub fn Dealer.new(
     (name, try first_unknown(account.agreement.category_terms.keys(), stocked))
   })
 
+  prove every mistake in mistakes {
+    accounts.has(mistake.0) and accounts[mistake.0].agreement.category_terms.has(mistake.1)
+  }
+
   if mistakes.min() is some((name, category)) { fail :terms(name, category) }
   if first_unknown(return_terms.final_sale.keys(), stocked) is some(category) {
     fail :final_sale(category)
@@ -170,20 +174,26 @@ pub fn Dealer.quote(self, order: Order) -> Ticket
   claim succeeds
     == (@serves(order.account)
       and @catalog.resolve(order.items) returns resolution
+      and @take_back(order) returns returned
       and deposits.settle(
         @catalog,
-        @all_deposits(order.open_deposits, resolution.items),
+        @all_deposits(returned.open_deposits, resolution.items),
         order.cores,
       ) returns cores
       and @has_retail_prices(resolution.items)
-      and @charges_cents(resolution.items, order.account, order.freight) <= Int.max_value()
-      and deposits.refund_in_cents(cores.credits) <= Int.max_value())
+      and @charges_cents(resolution.items, order.account, order.freight)
+          + @fee_cents(returned.refunds, order.account)
+        <= Int.max_value()
+      and deposits.refund_in_cents(cores.credits) + refunds.credit_cents(returned.refunds)
+        <= Int.max_value())
 
   // A refusal names something that's in the order, and really is unknown.
   claim if fails UnknownAccount { name } { order.account == name and not @accounts.has(name) }
   claim if fails catalog.Problem.unknown_part(number) {
     not @catalog.knows(number) and any item in order.items { item.part == number }
   }
+
+  claim if fails BadReturn(mistake) { mistake.is_in(order.returns) }
 
   // The lines are fairly priced, and are just what the order's numbers come to.
   claim if succeeds {
@@ -206,17 +216,36 @@ pub fn Dealer.quote(self, order: Order) -> Ticket
   claim if succeeds { @catalog.explains(order.items, result.substitutions) }
   claim if succeeds { catalog.are_in_chain_order(result.substitutions) }
 
+  // The receipt has what was charged, and each return is refunded by its own receipt.
+  claim if succeeds { @is_receipt_for(result.receipt.lines, result.lines) }
+  claim if succeeds {
+    result.receipt.tax.units
+      == if @is_exempt(order.account) { 0 } else { @tax.cents_on(result.totals.parts.units, 0) }
+  }
+
+  claim if succeeds {
+    refunds.are_refunds_for(result.returns, order.returns, @fee_rate(order.account))
+  }
+
   // No core or deposit is lost, or counted twice.
+  claim if succeeds {
+    refunds.accounts_for_deposits(
+      result.returns,
+      @take_back(order).open_deposits,
+      order.open_deposits,
+    )
+  }
+
   claim if succeeds { result.cores.accounts_for_cores(order.cores) }
   claim if succeeds {
     result.cores.accounts_for_deposits(
-      @all_deposits(order.open_deposits, @catalog.resolve(order.items).items)
+      @all_deposits(@take_back(order).open_deposits, @catalog.resolve(order.items).items)
     )
   }
 
   // The dealer never pays back more than was deposited.
   claim if succeeds {
-    result.totals.core_credits.units
+    result.totals.core_credits.units + result.totals.returned_deposits.units
       <= deposits.value_in_cents(order.open_deposits) + result.totals.core_charges.units
   }
 
@@ -226,12 +255,20 @@ pub fn Dealer.quote(self, order: Order) -> Ticket
   claim if succeeds { result.account == order.account }
   claim if succeeds { result.adds_up() and result.totals.freight == order.freight }
 
-  // An account can only lower the prices and waive the tax.
+  // An account can only lower the prices, and waive the tax and the fees.
   claim if succeeds {
     items = @catalog.resolve(order.items).items
-    result.cores
-        == deposits.settle(@catalog, @all_deposits(order.open_deposits, items), order.cores)
-      and result.totals.core_charges.units == @core_cents(items)
+    result.cores == deposits.settle(
+      @catalog,
+      @all_deposits(@take_back(order).open_deposits, items),
+      order.cores,
+    ) and result.totals.core_charges.units == @core_cents(items)
+  }
+
+  claim if succeeds {
+    before_waiver = @take_back(order).refunds
+    refunds.credit_cents(result.returns) == refunds.credit_cents(before_waiver)
+      and refunds.fee_cents(result.returns) == @fee_cents(before_waiver, order.account)
   }
 
   claim if succeeds {
@@ -252,8 +289,7 @@ pub fn Dealer.quote(self, order: Order) -> Ticket
   lines = @price_lines(resolution.items, account)
 
   // Returns go first, and cores get only the deposits that they leave, so none is refunded twice.
-  var returned = refunds.take_back(order.returns, order.open_deposits, @return_terms.restocking_fee)
-  if account?.free_returns == true { returned.waive_fees() }
+  returned = @take_returns(order, is_free: account?.free_returns == true)
   cores =
     deposits.settle(@catalog, @all_deposits(returned.open_deposits, resolution.items), order.cores)
 
@@ -262,6 +298,10 @@ pub fn Dealer.quote(self, order: Order) -> Ticket
   tax = @tax_for(account, parts, order.freight)
   core_charges = deposits.total_value(@deposits_on(resolution.items))
   core_credits = deposits.total_value(cores.credits.map(credit => credit.cancels))
+  prove (account?.free_returns == true) == @has_free_returns(order.account)
+  prove (account?.tax_exempt == true) == @is_exempt(order.account)
+  prove @tax.cents_on(parts.units, 0) <= @tax.cents_on(parts.units, order.freight)
+  prove core_credits.units == deposits.refund_in_cents(cores.credits)
   prove parts.units + order.freight.units + tax.units + core_charges.units
     == @charges_cents(resolution.items, order.account, order.freight)
 
@@ -282,25 +322,17 @@ fn add_up(
   tax: Price,
   core_charges: Price,
   core_credits: Price,
-  returns: [Refund],
+  returned: [Refund],
 ) -> Totals {
   claim fails
-    == (parts.units
-          + freight.units
-          + tax.units
-          + core_charges.units
-          + returns.sum(refund => refund.restocking_fee.units)
+    == (parts.units + freight.units + tax.units + core_charges.units + refunds.fee_cents(returned)
         > Int.max_value()
-      or core_credits.units
-          + returns.sum(refund => refund.returned_parts.units)
-          + returns.sum(refund => refund.returned_tax.units)
-          + returns.sum(refund => refund.returned_deposits.units)
-        > Int.max_value())
+      or core_credits.units + refunds.credit_cents(returned) > Int.max_value())
 
-  returned_parts = amounts.total(returns, refund => refund.returned_parts)
-  returned_tax = amounts.total(returns, refund => refund.returned_tax)
-  returned_deposits = amounts.total(returns, refund => refund.returned_deposits)
-  restocking_fee = amounts.total(returns, refund => refund.restocking_fee)
+  returned_parts = amounts.total(returned, refund => refund.returned_parts)
+  returned_tax = amounts.total(returned, refund => refund.returned_tax)
+  returned_deposits = amounts.total(returned, refund => refund.returned_deposits)
+  restocking_fee = amounts.total(returned, refund => refund.restocking_fee)
 
   // Each side has to fit by itself, so that a lower price can't be what makes `due` too large.
   sale = amounts.add(amounts.add(parts, freight), amounts.add(tax, core_charges))
@@ -384,7 +416,41 @@ fn Dealer.price_line(self, item: Item, account: read Account?) -> Line {
   }
 }
 
+fn Dealer.take_returns(self, order: Order, is_free: Bool) -> refunds.Outcome {
+  claim succeeds == (@take_back(order) returns _)
+  claim if fails BadReturn(mistake) { mistake.is_in(order.returns) }
+  claim if succeeds {
+    refunds.are_refunds_for(
+      result.refunds,
+      order.returns,
+      if is_free { 0 } else { @return_terms.restocking_fee },
+    )
+      and refunds.accounts_for_deposits(result.refunds, result.open_deposits, order.open_deposits)
+      and refunds.deposit_cents(result.refunds) + deposits.value_in_cents(result.open_deposits)
+        == deposits.value_in_cents(order.open_deposits)
+  }
+
+  claim if succeeds {
+    full = @take_back(order)
+    result.open_deposits == full.open_deposits
+      and refunds.credit_cents(result.refunds) == refunds.credit_cents(full.refunds)
+      and refunds.fee_cents(result.refunds)
+        == if is_free { 0 } else { refunds.fee_cents(full.refunds) }
+  }
+
+  outcome = @take_back(order)
+  if not is_free { return outcome }
+  refunds.Outcome { ..outcome, refunds: refunds.without_fees(outcome.refunds) }
+}
+
+// The order's returns, before any fee is waived.
+fn Dealer.take_back(self, order: Order) -> refunds.Outcome {
+  refunds.take_back(order.returns, order.open_deposits, @return_terms.restocking_fee)
+}
+
 fn Dealer.receipt_lines(self, lines: [Line]) -> List<ReceiptLine> {
+  claim @is_receipt_for(result, lines)
+
   lines.map(line => ReceiptLine {
     part: line.part,
     quantity: line.quantity,
@@ -436,6 +502,11 @@ fn Dealer.all_deposits(self, earlier: [Deposit], items: [Item]) -> List<Deposit>
 }
 
 fn Dealer.tax_for(self, account: read Account?, parts: Price, freight: Price) -> Price {
+  spec cents = if account?.tax_exempt == true { 0 } else { @tax.cents_on(parts.units, freight) }
+
+  claim if succeeds { result.units == cents }
+  claim if fails { parts.units + freight.units + cents > Int.max_value() }
+
   if account?.tax_exempt == true { 0 } else { @tax.on(parts, freight) }
 }
 

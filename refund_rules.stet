@@ -40,6 +40,7 @@ pub spec fn BadReturn.is_in(self, requests: [Return]) -> Bool {
 
 // No return has a mistake, and neither a receipt nor the deposits are too large to add up.
 pub spec fn can_take_back(requests: [Return], open_deposits: [Deposit]) -> Bool {
+  opaque
   every request in requests {
     request.is_allowed()
       and cents_on(request.receipt.lines) <= Int.max_value()

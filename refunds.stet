@@ -96,8 +96,8 @@ pub fn take_back(requests: [Return], open_deposits: [Deposit], fee: FeeRate) -> 
   Outcome { refunds, open_deposits: ledger.remaining() }
 }
 
-pub fn Outcome.waive_fees(edit self) {
-  for edit given in @refunds { given.restocking_fee = 0 }
+pub fn without_fees(refunds: [Refund]) -> List<Refund> {
+  refunds.map(given => Refund { ..given, restocking_fee: 0 })
 }
 
 fn refund(request: Return, number: Int, fee: FeeRate, edit ledger: Ledger) -> Refund {
@@ -176,7 +176,7 @@ fn take_items(
     spec lines = request.receipt.lines
 
     invariant stock.size == lines.size and every place, left in stock { left.line == lines[place] }
-    invariant every place, left in stock {
+    invariant every left in stock {
       left.count + units_asked(request.items[..at], left.line.part) == left.line.quantity
     }
 

@@ -23,6 +23,19 @@ spec fn Dealer.is_exempt(self, account: Text?) -> Bool {
   account is some(name) and @accounts.has(name) and @accounts[name].tax_exempt
 }
 
+spec fn Dealer.has_free_returns(self, account: Text?) -> Bool {
+  account is some(name) and @accounts.has(name) and @accounts[name].free_returns
+}
+
+spec fn Dealer.fee_rate(self, account: Text?) -> receipts.FeeRate {
+  if @has_free_returns(account) { 0 } else { @return_terms.restocking_fee }
+}
+
+// What an account pays of the fees on these refunds.
+spec fn Dealer.fee_cents(self, returned: [Refund], account: Text?) -> Int {
+  if @has_free_returns(account) { 0 } else { refunds.fee_cents(returned) }
+}
+
 spec fn Dealer.agreement_of(self, account: Text?) -> Agreement? {
   if account is some(name) and @accounts.has(name) { @accounts[name].agreement } else { none }
 }
@@ -32,6 +45,20 @@ pub spec fn Dealer.is_as_agreed(self, line: Line, agreement: Agreement?) -> Bool
   part = @catalog.parts.get(line.part) else return false
   line.price.charged.units == @pricing.charged_cents(part, agreement)
     and @pricing.has_true_basis(line.price, part, agreement)
+}
+
+// The receipt has each line as it was charged, and marks just those in a final-sale category.
+pub spec fn Dealer.is_receipt_for(self, receipt: [ReceiptLine], lines: [Line]) -> Bool {
+  opaque
+  receipt.size == lines.size and every at, sold in receipt {
+    sold.part == lines[at].part
+      and sold.quantity == lines[at].quantity
+      and sold.price == lines[at].price.charged
+      and sold.core_charge == lines[at].core_charge
+      and @catalog.parts.get(sold.part) is some(part)
+      and sold.final_sale
+        == (any category in @return_terms.final_sale { part.category == category })
+  }
 }
 
 pub spec fn units_sold(lines: [Line], number: PartNumber) -> Int {
@@ -49,8 +76,20 @@ pub spec fn Ticket.adds_up(self) -> Bool {
   @totals.parts == @lines.sum(line => line.amount)
     and @totals.core_charges.units == @lines.sum(line => line.core_charge.units * line.quantity)
     and @totals.core_credits.units == deposits.refund_in_cents(@cores.credits)
+    and @totals.returned_parts.units == @returns.sum(refund => refund.returned_parts.units)
+    and @totals.returned_tax.units == @returns.sum(refund => refund.returned_tax.units)
+    and @totals.returned_deposits.units == refunds.deposit_cents(@returns)
+    and @totals.restocking_fee.units == refunds.fee_cents(@returns)
     and @totals.due
-      == @totals.parts + @totals.freight + @totals.tax + @totals.core_charges - @totals.core_credits
+      == @totals.parts
+        + @totals.freight
+        + @totals.tax
+        + @totals.core_charges
+        - @totals.core_credits
+        - @totals.returned_parts
+        - @totals.returned_tax
+        - @totals.returned_deposits
+        + @totals.restocking_fee
 }
 
 spec fn Dealer.core_cents(self, items: [Item]) -> Int {
@@ -102,7 +141,7 @@ spec fn Dealer.parts_cents(self, items: [Item], agreement: Agreement?) -> Int {
   })
 }
 
-// What an order comes to before its core credits, if `items` are its current parts.
+// What an order comes to before its returns and core credits, if `items` are its current parts.
 spec fn Dealer.charges_cents(self, items: [Item], account: Text?, freight: Price) -> Int {
   parts = @parts_cents(items, @agreement_of(account))
   tax = if @is_exempt(account) { 0 } else { @tax.cents_on(parts, freight) }
@@ -116,15 +155,23 @@ spec fn Dealer.has_retail_prices(self, items: [Item]) -> Bool {
   }
 }
 
-// An order for known numbers is priced, unless something in it is too large to work out.
+// An order for known numbers with good returns is priced, unless something in it is too large to
+// work out.
 pub proof fn good_order_is_priced(dealer: Dealer, order: Order) {
   require dealer.serves(order.account), dealer.catalog.can_supply(order.items)
-  claim if dealer.quote(order) fails {
+  require refunds.can_take_back(order.returns, order.open_deposits)
+  claim not dealer.take_back(order) fails
+  claim if dealer.quote(order) fails and dealer.take_back(order) returns returned {
     items = dealer.catalog.resolve(order.items).items
-    not deposits.can_settle(dealer.all_deposits(order.open_deposits, items), order.cores)
+    not deposits.can_settle(dealer.all_deposits(returned.open_deposits, items), order.cores)
       or not dealer.has_retail_prices(items)
-      or dealer.charges_cents(items, order.account, order.freight) > Int.max_value()
-      or deposits.value_in_cents(order.open_deposits) + dealer.core_cents(items) > Int.max_value()
+      or dealer.charges_cents(items, order.account, order.freight)
+          + dealer.fee_cents(returned.refunds, order.account)
+        > Int.max_value()
+      or deposits.value_in_cents(returned.open_deposits)
+          + dealer.core_cents(items)
+          + refunds.credit_cents(returned.refunds)
+        > Int.max_value()
   }
 }
 
@@ -153,5 +200,44 @@ pub proof fn trade_never_pays_more(dealer: Dealer, order: Order) {
     trade.totals.due <= retail.totals.due
       and trade.totals.core_charges == retail.totals.core_charges
       and trade.cores == retail.cores
+  }
+}
+
+// Each deposit is refunded for a returned part, is refunded for a core, or stays open: one of the
+// three.
+pub proof fn deposit_is_refunded_once(
+  dealer: Dealer,
+  order: Order,
+  part: PartNumber,
+  amount: Price,
+) {
+  claim if dealer.quote(order) returns ticket {
+    refunds.deposits_refunded(ticket.returns, part, amount)
+        + deposits.units_refunded(ticket.cores.credits, part, amount)
+        + deposits.units_held(ticket.cores.open_deposits, part, amount)
+      == deposits.units_held(order.open_deposits, part, amount)
+        + dealer.units_charged(dealer.catalog.resolve(order.items).items, part, amount)
+  }
+}
+
+// A receipt is never worth more than was paid, and all of its tax can be refunded.
+pub proof fn receipt_is_what_was_paid(dealer: Dealer, order: Order) {
+  claim if dealer.quote(order) returns ticket {
+    receipts.cents_on(ticket.receipt.lines) == ticket.totals.parts.units
+      and ticket.receipt.tax <= ticket.totals.tax
+      and ticket.receipt.has_no_stray_tax()
+  }
+
+  if dealer.quote(order) returns ticket {
+    receipt_has_the_same_value(dealer, ticket.receipt.lines, ticket.lines)
+  }
+}
+
+proof fn receipt_has_the_same_value(dealer: Dealer, receipt: [ReceiptLine], lines: [Line]) {
+  require dealer.is_receipt_for(receipt, lines), every line in lines { dealer.is_fair(line) }
+  claim receipts.cents_on(receipt) == lines.sum(line => line.amount.units)
+
+  if lines.size > 0 {
+    receipt_has_the_same_value(dealer, receipt[..lines.size - 1], lines[..lines.size - 1])
   }
 }
