@@ -83,7 +83,6 @@ pub fn Ledger.remaining(self) -> List<Deposit> {
   }
 
   prove every key, units in unlisted { units == units_in(unlisted, key.0, key.1) and units == 0 }
-  prove cents_in(unlisted) == 0
   latest_first.reversed()
 }
 

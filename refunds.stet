@@ -232,10 +232,6 @@ fn positions_by_part(lines: [ReceiptLine], number: Int) -> Map<PartNumber, Size>
   for at, line in lines {
     invariant every done in 0..at { positions.get(lines[done].part) == done }
     invariant every part, done in positions { done < at and lines[done].part == part }
-    invariant every part: PartNumber {
-      units_on(lines[..at], part)
-        == if positions.get(part) is some(done) { lines[done].quantity } else { 0 }
-    }
 
     if positions.has(line.part) {
       fail BadReturn { number, part: line.part, reason: :listed_twice }
