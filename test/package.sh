@@ -29,6 +29,7 @@ import parts/counter/catalog { Catalog, Item, Part, Problem }
 import parts/counter/deposits { Deposit }
 import parts/counter/formats
 import parts/counter/pricing { Agreement, Band, Policy }
+import parts/counter/refunds { BadReturn, Return, ReturnItem }
 
 test "a caller can build a dealer, use each step alone and tell the refusals apart" {
   part = Part { description: "Pump", cost: 100, core_charge: 40 }
@@ -69,6 +70,16 @@ fn pump_dealer(category: Text?) -> Dealer {
 test "a dealer that's built in code is refused for a floor that reaches no part" {
   expect pump_dealer(none) fails UnknownCategory.floor("pumps")
   expect pump_dealer("pumps").quote(Order { items: [Item { part: "PUMP" }] }).totals.due == 200
+}
+
+test "a caller can return a part once, and tell why it's refused again" {
+  dealer = pump_dealer("pumps")
+  items: List<ReturnItem> = [ReturnItem { part: "PUMP" }]
+  sale = dealer.quote(Order { items: [Item { part: "PUMP" }] })
+  refund = dealer.quote(Order { returns: [Return { receipt: sale.receipt, items }] })
+  expect refund.totals.due == -200
+  expect dealer.quote(Order { returns: [Return { receipt: refund.returns[0].receipt, items }] })
+    fails BadReturn { number: 1, part: "PUMP", reason: :not_on_receipt }
 }
 END
 

@@ -10,6 +10,7 @@ import ../../samples { item }
 
 const dealer: [u8] = embed "../../examples/dealer.json"
 const order: [u8] = embed "../../examples/order.json"
+const part_return: [u8] = embed "../../examples/part-return.json"
 
 fn with_examples(scene: fn()) {
   scenarios.run(main, autostart: false, () => {
@@ -362,5 +363,13 @@ test "a bad return prints no ticket" with scenarios {
     var twice = example_return([back("HRN-12")])
     twice.returns[0].receipt.lines.push(sold("BLT-8", 4, 1.36))
     expect outcome_of(twice) == refused("order: return 1: BLT-8 is listed twice on the receipt")
+  })
+}
+
+test "the README's return has the example order's receipt and deposits" with scenarios {
+  with_examples(() => {
+    expect json.decode_strict<Order>(part_return)
+      == example_return([back("ALT-300"), back("BLT-8", 2, defective: true)])
+    expect ticket_from("dealer.json", part_return.utf8_lossy()).totals.due == -203.82
   })
 }
