@@ -1,7 +1,8 @@
 # Notes
 
 ## Open questions about the spec
-- Should an order be refused if two of its returns bring the same receipt? A receipt has no number, and two equal sales have equal receipts, so for now both returns are refunded. A deposit is still refunded only once.
+- May a special go below a part's margin floor? The ticket for specials says that a walk-in customer pays the special, but doesn't lift rule 4. So for now such a special is raised to the floor, and the customer pays more than was advertised: the example dealer charges 141.18 for a special of 130.00 on ALT-300.
+- May a trade account pay more than a special? That ticket leaves accounts to their agreements, but doesn't lift rule 3. So for now an account pays what a walk-in customer would, if that's less than its own price: with a special of 749.00 on OIL-55, hillside pays 749.00 and not 780.00.
 
 ## Rules that must always hold
 1. If I ask for an old number, I get only current parts, in the quantities that the replacements multiply out to.
@@ -11,7 +12,7 @@
 5. My core charge is the catalog's, with no markup or discount.
 6. Each core that I hand in cancels at most one deposit, and no deposit is refunded twice, as long as each order brings the open deposits of my latest ticket.
 7. My ticket adds up to the cent.
-8. My trade price is the one that I agreed for that category, unless the floor or the retail price overrides it, and then the ticket says so.
+8. My trade price is the one that I agreed for that category, unless the floor or what a retail customer would pay overrides it, and then the ticket says so. My discount comes off the regular retail price, and never off a special.
 9. My core cancels only a deposit that it fits, and isn't turned away while such a deposit stays open.
 10. My ticket shows each substitution that was made, and no other.
 11. A good catalog or order isn't refused, and my trade account can order whatever a retail customer can.
@@ -20,16 +21,20 @@
 14. When an entry in my dealer's file is refused, I'm told which entry.
 15. However I split my returns, bringing the latest receipt each time, I never get back more units, price or tax than it first had. Once everything is back, I've had exactly those, less fees.
 16. A deposit is refunded in full and once at most: for a returned part or for a core, never both.
+17. A special never makes anyone's ticket dearer.
+18. A part that isn't on special is priced as if there were no specials.
+19. No ticket is priced while one of my specials is for an old or unknown number.
 
 ## Other rules
 - Part numbers, categories and account names match exactly, including their case.
 - One unknown part or account refuses the whole order. One loop, dead end, or number that's both current and replaced refuses the whole catalog.
-- Of several mistakes in a dealer, one is named: a problem in the catalog first, then a floor's category, then an account's, then a final-sale one. Among accounts or categories it's the first by name, sorted by bytes as part numbers are.
+- Of several mistakes in a dealer, one is named: a problem in the catalog first, then a floor's category, then an account's, then a final-sale one, then a special's number. Among accounts, categories or specials it's the first by name, sorted by bytes as part numbers are.
 - A refusal gives an entry's whole name, with its JSON escapes undone. The command prints a control character in it as `\x0a` or the like.
 - A file that isn't valid JSON is refused as a whole, and no entry is named. A syntax error has its line and column, or its byte in a file of one line. A file that isn't UTF-8 has neither.
 - A ticket has one line for each current part, in order of part number, however many ways it was asked for.
 - A markup or a discount is rounded to the nearest cent for each unit, and tax once for the ticket. Half a cent goes up. A floor is always rounded up.
 - A margin floor above the band's price lifts the retail price too, so that it can't put a trade price above retail.
+- A special is remarked only if it lowers what that customer pays. So an account whose own price equals it keeps its own `basis`, and a special has no effect on a part whose retail price is its floor.
 - A part at the bottom of one band can retail for less than one at the top of the band below.
 - Freight is passed on as it's given, with no markup or discount.
 - Core charges aren't taxed, so a refund is exactly the deposit that was paid.
@@ -47,6 +52,7 @@
 - Returns go first, in the order given, and so do the items of each. Cores then settle against the remaining deposits and the ticket's new ones.
 - A part sold in a final-sale category is marked on the ticket and its receipt. The receipt's mark decides, and such a part comes back only if it's defective.
 - One bad return refuses the whole order: for a receipt that lists a part twice, a part that's not on it, a final sale, or more units than it has. The first bad return is named. In it, a part that's listed twice comes first, and then the first bad item, for the first of those reasons. An unknown account or part comes before any return.
+- Two returns that bring equal receipts are both refunded, since they may be two real sales. Each open deposit is still refunded only once.
 - A receipt needs all of its fields, so that a lost mark or core charge isn't read as none. A return may have no items, and then refunds nothing.
 - A ticket's JSON from before there were receipts is read with an empty one.
 - The library saves nothing, and the caller vouches for earlier deposits and receipts. An order that's sent twice is refunded twice, and a made-up deposit or receipt is refunded in full.
