@@ -83,6 +83,17 @@ test "a refund is what was paid, even if the core charge has changed since" {
   expect sample_dealer().quote(order).totals.due == -35
 }
 
+test "two equal sales have equal receipts, and one order can return both" {
+  dealer = sample_dealer()
+  first = dealer.quote(Order { items: [item("PUMP")] })
+  second = dealer.quote(Order { items: [item("PUMP")], open_deposits: first.cores.open_deposits })
+  expect first.receipt == second.receipt
+
+  request = Return { receipt: first.receipt, items: [refunds.ReturnItem { part: "PUMP" }] }
+  order = Order { returns: [request, request], open_deposits: second.cores.open_deposits }
+  expect dealer.quote(order).totals.due == -410
+}
+
 test "an empty order comes to nothing" { expect sample_dealer().quote(Order {}).totals.due == 0 }
 
 test "an unknown account or part is refused, and so is a total that doesn't fit" {
