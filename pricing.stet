@@ -108,7 +108,7 @@ fn Agreement.terms_for(self, part: Part) -> Terms {
 }
 
 // What decided a price, so that the counter can explain one that isn't the agreed one.
-pub type Basis = retail | agreement | margin_floor | retail_cap
+pub type Basis = retail | agreement | margin_floor | retail_cap | special
 
 pub data UnitPrice { charged: Price, retail: Price, basis: Basis }
 
@@ -127,8 +127,9 @@ spec fn Agreement.agreed_cents(self, part: Part, retail_cents: Int) -> Int {
   }
 }
 
-// What one unit sells for: the agreed price, raised to the floor or capped at retail.
-pub spec fn Policy.charged_cents(self, part: Part, agreement: Agreement?) -> Int {
+// What one unit sells for with no special: the agreed price, raised to the floor or capped at
+// retail.
+spec fn Policy.regular_cents(self, part: Part, agreement: Agreement?) -> Int {
   retail = @retail_cents(part)
   trade = agreement else return retail
   min(max(trade.agreed_cents(part, retail), @floor_cents(part)), retail)
@@ -136,7 +137,7 @@ pub spec fn Policy.charged_cents(self, part: Part, agreement: Agreement?) -> Int
 
 // The price is what its basis says, and the floor or the cap is only blamed if it changed the
 // price.
-pub spec fn Policy.has_true_basis(
+spec fn Policy.has_regular_basis(
   self,
   price: UnitPrice,
   part: Part,
@@ -145,21 +146,21 @@ pub spec fn Policy.has_true_basis(
   trade = agreement else return price.basis == :retail
   agreed = trade.agreed_cents(part, @retail_cents(part))
   match price.basis {
-    :retail => false
+    :retail | :special => false
     :agreement => price.charged.units == agreed
     :margin_floor => price.charged.units == @floor_cents(part) and agreed < price.charged.units
     :retail_cap => price.charged.units == @retail_cents(part) and agreed > price.charged.units
   }
 }
 
-// A retail customer has no agreement.
-pub fn Policy.unit_price(self, part: Part, agreement: read Agreement?) -> UnitPrice fails TooLarge {
+// The price of a part that isn't on special.
+fn Policy.regular_price(self, part: Part, agreement: read Agreement?) -> UnitPrice fails TooLarge {
   // Whatever has a retail price has a trade price too.
   claim fails == (@retail_cents(part) > Int.max_value())
   claim never panics
 
-  claim if succeeds { result.charged.units == @charged_cents(part, agreement) }
-  claim if succeeds { @has_true_basis(result, part, agreement) }
+  claim if succeeds { result.charged.units == @regular_cents(part, agreement) }
+  claim if succeeds { @has_regular_basis(result, part, agreement) }
   claim if succeeds { result.retail.units == @retail_cents(part) }
   claim if succeeds and agreement is none { result.charged == result.retail }
   claim if succeeds { part.cost <= result.charged <= result.retail }
@@ -183,4 +184,65 @@ pub fn Policy.unit_price(self, part: Part, agreement: read Agreement?) -> UnitPr
 
   if agreed > retail { return capped }
   UnitPrice { charged: agreed, retail, basis: :agreement }
+}
+
+// What one unit sells for: the lower of its regular price and its special, but at least the floor.
+pub spec fn Policy.charged_cents(self, part: Part, agreement: Agreement?, special: Price?) -> Int {
+  regular = @regular_cents(part, agreement)
+  advertised = special else return regular
+  max(min(advertised.units, regular), @floor_cents(part))
+}
+
+// A special, or the floor that stopped it, is named just when the price is below the regular one.
+pub spec fn Policy.has_true_basis(
+  self,
+  price: UnitPrice,
+  part: Part,
+  agreement: Agreement?,
+  special: Price?,
+) -> Bool {
+  if special is some(advertised) and price.charged.units < @regular_cents(part, agreement) {
+    match price.basis {
+      :special => price.charged == advertised
+      :margin_floor => price.charged.units == @floor_cents(part) and advertised < price.charged
+      :retail | :agreement | :retail_cap => false
+    }
+  } else {
+    @has_regular_basis(price, part, agreement)
+  }
+}
+
+// A retail customer has no agreement. A special caps a trade price too, since an account never
+// pays more than a retail customer would.
+pub fn Policy.unit_price(
+  self,
+  part: Part,
+  agreement: read Agreement?,
+  special: Price? = none,
+) -> UnitPrice fails TooLarge {
+  claim fails == (@retail_cents(part) > Int.max_value())
+  claim never panics
+
+  claim if succeeds {
+    result.charged.units == @charged_cents(part, agreement, special)
+  }
+
+  claim if succeeds { @has_true_basis(result, part, agreement, special) }
+  claim if succeeds { result.retail.units == @retail_cents(part) }
+  claim if succeeds and agreement is none and special is none { result.charged == result.retail }
+  claim if succeeds { part.cost <= result.charged <= result.retail }
+  claim if succeeds {
+    keeps_margin(result.charged.units, part.cost, @required_margin(part))
+  }
+
+  regular = @regular_price(part, agreement)
+  advertised = special else return regular
+  floor = @floor_price(part)
+  reduced = if advertised < floor {
+    UnitPrice { ..regular, charged: floor, basis: :margin_floor }
+  } else {
+    UnitPrice { ..regular, charged: advertised, basis: :special }
+  }
+
+  if reduced.charged < regular.charged { reduced } else { regular }
 }

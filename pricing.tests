@@ -104,3 +104,39 @@ test "a core charge makes no difference to the price" (
   expect policy.unit_price(Part { ..part, core_charge }, agreement)
     == policy.unit_price(part, agreement)
 }
+
+fn on_special(special: Price, terms: Terms? = none, category: Text? = none) -> (Price, Basis) {
+  agreement = terms.map(agreed => Agreement { terms: agreed })
+  price = policy.unit_price(costing(100, category), agreement, special)
+  (price.charged, price.basis)
+}
+
+test "a special is charged only if it's below retail, which is still shown" {
+  expect policy.unit_price(costing(100), none, special: 139.99)
+    == UnitPrice { charged: 139.99, retail: 140, basis: :special }
+  expect on_special(each(140, 140.01, amounts.Money.units(Int.max_value()))) == (140, :retail)
+}
+
+test "a special is lifted to the floor, which is its category's if there is one" {
+  expect on_special(125) == (125, :special)
+  expect on_special(124.99) == (125, :margin_floor)
+  expect on_special(110, category: "oil") == (110, :special)
+  expect on_special(0, category: "oil") == (100, :margin_floor)
+}
+
+test "where the floor sets the retail price, a special has no effect" {
+  expect on_special(150, category: "glass") == (200, :retail)
+}
+
+test "a trade discount never comes off a special" {
+  expect on_special(139, :off_retail(5)) == (133, :agreement)
+  expect on_special(133, :off_retail(5)) == (133, :agreement)
+}
+
+test "an account pays no more than a walk-in customer, and no less than the floor" {
+  expect on_special(132.99, :off_retail(5)) == (132.99, :special)
+  expect on_special(139, :cost_plus(50)) == (139, :special)
+  expect on_special(145, :cost_plus(50)) == (140, :retail_cap)
+  expect on_special(1, :off_retail(5)) == (125, :margin_floor)
+  expect on_special(1, :cost_plus(25)) == (125, :agreement)
+}

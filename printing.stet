@@ -94,11 +94,12 @@ fn part_row(line: Line, is_final_sale: Bool) -> Row {
   row
 }
 
-// Explains a trade price that isn't the agreed one.
+// Explains a price that isn't the customer's usual one, whether that's retail or agreed.
 table remark(basis: Basis) -> Str? {
   :retail or :agreement => none
   :margin_floor         => "minimum price"
   :retail_cap           => "capped at retail"
+  :special              => "special"
 }
 
 fn core_charge_row(line: Line) -> Row {

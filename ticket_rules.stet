@@ -43,8 +43,8 @@ spec fn Dealer.agreement_of(self, account: Text?) -> Agreement? {
 // The line has the price that this agreement gives its part, and the true reason for it.
 pub spec fn Dealer.is_as_agreed(self, line: Line, agreement: Agreement?) -> Bool {
   part = @catalog.parts.get(line.part) else return false
-  line.price.charged.units == @pricing.charged_cents(part, agreement)
-    and @pricing.has_true_basis(line.price, part, agreement)
+  line.price.charged.units == @pricing.charged_cents(part, agreement, none)
+    and @pricing.has_true_basis(line.price, part, agreement, none)
 }
 
 // The receipt has each line as it was charged, and marks just those in a final-sale category.
@@ -134,7 +134,7 @@ spec fn Tax.cents_on(self, parts_cents: Int, freight: Price) -> Int {
 spec fn Dealer.parts_cents(self, items: [Item], agreement: Agreement?) -> Int {
   items.sum(item => {
     if @catalog.parts.get(item.part) is some(part) {
-      @pricing.charged_cents(part, agreement) * item.quantity
+      @pricing.charged_cents(part, agreement, none) * item.quantity
     } else {
       0
     }
