@@ -15,16 +15,18 @@ import ./refunds { BadReturn, Refund, Return }
 pub data Tax { rate: Percent, on_freight: Bool = false }
 pub data Account { agreement: Agreement, tax_exempt: Bool = false, free_returns: Bool = false }
 
-// A dealer can't be edited, so its categories are checked once, and not for each quote.
+// A dealer can't be edited, so its names are checked once, and not for each quote.
 pub type Dealer {
   pub readonly catalog: Catalog,
   pub readonly pricing: Policy,
   pub readonly tax: Tax,
   pub readonly accounts: Map<Text, Account>,
   pub readonly return_terms: ReturnTerms,
+  pub readonly specials: Map<PartNumber, Price>,
 }
-  // No ticket can be priced without a dealer, so this holds for every one.
+  // No ticket can be priced without a dealer, so these hold for every one.
   claim names_only_stocked_categories(@catalog, @pricing, @accounts, @return_terms)
+  claim names_only_current_parts(@catalog, @specials)
 
 // What names a category that no current part has.
 pub type UnknownCategory =
@@ -44,27 +46,45 @@ pub UnknownCategory is Shown {
   }
 }
 
-// Refuses a floor, terms or a final-sale rule that reach no part, since the parts that they were
-// meant for would quietly sell on other terms.
+// A special for an old or unknown number.
+pub data UnknownSpecial { part: PartNumber }
+
+pub UnknownSpecial is Shown {
+  fn text(self) -> Text { "there's a special for {@part}, which isn't a current part" }
+}
+
+// Refuses a floor, terms, a final-sale rule or a special that reach no part, since the parts that
+// they were meant for would quietly sell on other terms.
 pub fn Dealer.new(
   take catalog: Catalog,
   take pricing: Policy,
   take tax: Tax,
   take accounts: Map<Text, Account> = Map(),
   take return_terms: ReturnTerms = ReturnTerms {},
-) -> Dealer fails UnknownCategory {
+  take specials: Map<PartNumber, Price> = Map(),
+) -> Dealer fails UnknownCategory | UnknownSpecial {
   claim succeeds
-    == names_only_stocked_categories(old catalog, old pricing, old accounts, old return_terms)
-  claim if fails mistake {
+    == (names_only_stocked_categories(old catalog, old pricing, old accounts, old return_terms)
+      and names_only_current_parts(old catalog, old specials))
+
+  claim if fails UnknownCategory(mistake) {
     mistake.is_in(old catalog, old pricing, old accounts, old return_terms)
   }
 
-  claim if fails mistake {
+  claim if fails UnknownCategory(mistake) {
     every other: UnknownCategory {
       if other.is_in(old catalog, old pricing, old accounts, old return_terms) {
         not other.comes_before(mistake)
       }
     }
+  }
+
+  // A special is named only if the categories are right, and it's the first one that's wrong.
+  claim if fails UnknownSpecial { part } {
+    names_only_stocked_categories(old catalog, old pricing, old accounts, old return_terms)
+      and (old specials).has(part)
+      and not (old catalog).parts.has(part)
+      and every number, _ in old specials { (old catalog).parts.has(number) or part <= number }
   }
 
   claim if succeeds {
@@ -73,6 +93,7 @@ pub fn Dealer.new(
       and identical(result.tax, old tax)
       and identical(result.accounts, old accounts)
       and identical(result.return_terms, old return_terms)
+      and identical(result.specials, old specials)
   }
 
   stocked = stocked_categories(catalog)
@@ -93,7 +114,11 @@ pub fn Dealer.new(
     fail :final_sale(category)
   }
 
-  Dealer { catalog, pricing, tax, accounts, return_terms }
+  if specials.keys().filter(number => not catalog.parts.has(number)).min() is some(part) {
+    fail UnknownSpecial { part }
+  }
+
+  Dealer { catalog, pricing, tax, accounts, return_terms, specials }
 }
 
 fn stocked_categories(catalog: Catalog) -> Set<Text> {
@@ -405,7 +430,7 @@ fn Dealer.price_lines(self, items: [Item], account: read Account?) -> List<Line>
 
 fn Dealer.price_line(self, item: Item, account: read Account?) -> Line {
   part = @catalog.parts[item.part]
-  price = @pricing.unit_price(part, account?.agreement)
+  price = @pricing.unit_price(part, account?.agreement, @specials.get(item.part))
   Line {
     part: item.part,
     description: part.description,

@@ -138,6 +138,26 @@ test "returns are refused when what's charged, or what's paid back, is a cent to
   }) fails amounts.TooLarge {}
 }
 
+test "a special reaches a part through an old number, and the tax and receipt follow it" {
+  ticket = sample_dealer(specials: [("PUMP", 140)]).quote(Order { items: [item("OLD", 2)] })
+  expect ticket.lines.map(line => line.price) == [
+    UnitPrice { charged: 140, retail: 150, basis: :special },
+    UnitPrice { charged: 3, retail: 3, basis: :retail },
+  ]
+
+  expect ticket.receipt.lines.map(line => line.price) == [140, 3] and ticket.receipt.tax == 29.20
+  expect ticket.totals.core_charges == 80 and ticket.totals.due == 401.20
+}
+
+test "the first special for an old or unknown number is refused, whatever its price" {
+  expect sample_dealer(specials: [("X", 1), ("PUMP", 140), ("OLD", 999)]) fails UnknownSpecial {
+    part: "OLD",
+  }
+
+  expect sample_dealer(specials: [("pump", 140), ("X", 1)]) fails UnknownSpecial { part: "X" }
+  expect sample_dealer(specials: [("pump", 140)]) fails UnknownSpecial { part: "pump" }
+}
+
 table Number | text: PartNumber {
   old_number | "OLD"
   pump       | "PUMP"
@@ -166,4 +186,20 @@ test "totals match a model of the sample dealer" (
 
   expect ticket.totals.due.units == parts + freight + tax + cores_owed * 4_000
   expect ticket.cores.open_deposits.sum(deposit => deposit.quantity) == cores_owed
+}
+
+// A seal's floor is 2.00, its trade price 2.70 and its retail price 3.00.
+test "every special on a seal, up to and past its retail price, matches a model" {
+  special = each(0..=310)
+  is_trade = each(false, true)
+  walk_in = special.clamp(200, 300)
+  parts = if is_trade { 13_500 + 2 * min(270, walk_in) } else { 15_000 + 2 * walk_in }
+
+  order = Order { account: if is_trade { "garage" } else { none }, items: [item("OLD")] }
+  ticket = sample_dealer(specials: [("SEAL", Money.units(special))]).quote(order)
+  expect ticket.totals.due.units == parts + (parts + 5) / 10 + 4_000
+
+  regular = sample_dealer().quote(order)
+  expect ticket.totals.due < regular.totals.due or ticket == regular
+  expect ticket.lines[0] == regular.lines[0]
 }

@@ -1,4 +1,4 @@
-// The terms that the claims about a dealer's categories use.
+// The terms that the claims about a dealer's categories and specials use.
 part of counter
 
 spec fn is_stocked(catalog: Catalog, category: Text) -> Bool {
@@ -17,6 +17,10 @@ pub spec fn names_only_stocked_categories(
     and every _, account in accounts {
       every category, _ in account.agreement.category_terms { is_stocked(catalog, category) }
     }
+}
+
+pub spec fn names_only_current_parts(catalog: Catalog, specials: Map<PartNumber, Price>) -> Bool {
+  every number, _ in specials { catalog.parts.has(number) }
 }
 
 // The dealer really has this floor, these terms or this rule, and no part has the category.

@@ -5,7 +5,7 @@ pub module
 
 import json { Json }
 import ./catalog { Catalog, Kit, Part, PartNumber }
-import ./counter { Account, Dealer, Order, Tax, Ticket, UnknownCategory }
+import ./counter { Account, Dealer, Order, Tax, Ticket, UnknownCategory, UnknownSpecial }
 import ./places
 import ./pricing { Policy }
 import ./receipts { FeeRate, ReturnTerms }
@@ -33,7 +33,7 @@ pub BadEntry is Shown {
 }
 
 pub fn read_dealer(source: [u8]) -> Dealer
-    fails BadEntry | json.Error | catalog.Problem | UnknownCategory {
+    fails BadEntry | json.Error | catalog.Problem | UnknownCategory | UnknownSpecial {
   file = json.decode_strict<DealerFile>(source) catch e {
     place = places.with_names(e, source) else fail e
     fail BadEntry { place, reason: "{e.reason}" }

@@ -1,4 +1,4 @@
-import ./amounts { Quantity }
+import ./amounts { Price, Quantity }
 import ./catalog { Catalog, Item, Part, PartNumber }
 import ./counter { Account, Dealer, Tax }
 import ./pricing { Agreement, Band, Policy }
@@ -6,7 +6,7 @@ import ./pricing { Agreement, Band, Policy }
 pub fn item(part: PartNumber, quantity: Quantity = 1) -> Item { Item { part, quantity } }
 
 // OLD was replaced by a pump and two seals, which retail at 150 and 3.
-pub fn sample_dealer(on_freight: Bool = false) -> Dealer {
+pub fn sample_dealer(on_freight: Bool = false, specials: List<(PartNumber, Price)> = []) -> Dealer {
   agreement = Agreement { terms: :off_retail(10) }
   Dealer(
     catalog: Catalog(
@@ -22,5 +22,6 @@ pub fn sample_dealer(on_freight: Bool = false) -> Dealer {
       ("garage", Account { agreement }),
       ("city", Account { agreement, tax_exempt: true }),
     ]),
+    specials: Map.of_pairs(specials),
   )
 }

@@ -40,11 +40,12 @@ spec fn Dealer.agreement_of(self, account: Text?) -> Agreement? {
   if account is some(name) and @accounts.has(name) { @accounts[name].agreement } else { none }
 }
 
-// The line has the price that this agreement gives its part, and the true reason for it.
+// The line has the price that this agreement and any special give its part, and the true reason.
 pub spec fn Dealer.is_as_agreed(self, line: Line, agreement: Agreement?) -> Bool {
   part = @catalog.parts.get(line.part) else return false
-  line.price.charged.units == @pricing.charged_cents(part, agreement, none)
-    and @pricing.has_true_basis(line.price, part, agreement, none)
+  special = @specials.get(line.part)
+  line.price.charged.units == @pricing.charged_cents(part, agreement, special)
+    and @pricing.has_true_basis(line.price, part, agreement, special)
 }
 
 // The receipt has each line as it was charged, and marks just those in a final-sale category.
@@ -111,20 +112,21 @@ spec fn Dealer.units_charged(self, items: [Item], part: PartNumber, amount: Pric
   }
 }
 
-spec fn Dealer.retail_cents(self, items: [Item]) -> Int {
+// What a customer with no account pays for the items.
+spec fn Dealer.walk_in_cents(self, items: [Item]) -> Int {
   items.sum(item => {
     if @catalog.parts.get(item.part) is some(part) {
-      @pricing.retail_cents(part) * item.quantity
+      @pricing.charged_cents(part, none, @specials.get(item.part)) * item.quantity
     } else {
       0
     }
   })
 }
 
-// A retail customer's lines come to exactly the retail value, and nobody's come to more.
+// A retail customer's lines come to exactly the walk-in price, and nobody's come to more.
 spec fn Dealer.is_within_retail(self, lines: [Line], items: [Item], is_retail: Bool) -> Bool {
   cents = lines.sum(line => line.amount.units)
-  cents <= @retail_cents(items) and if is_retail { cents == @retail_cents(items) }
+  cents <= @walk_in_cents(items) and if is_retail { cents == @walk_in_cents(items) }
 }
 
 spec fn Tax.cents_on(self, parts_cents: Int, freight: Price) -> Int {
@@ -134,7 +136,7 @@ spec fn Tax.cents_on(self, parts_cents: Int, freight: Price) -> Int {
 spec fn Dealer.parts_cents(self, items: [Item], agreement: Agreement?) -> Int {
   items.sum(item => {
     if @catalog.parts.get(item.part) is some(part) {
-      @pricing.charged_cents(part, agreement, none) * item.quantity
+      @pricing.charged_cents(part, agreement, @specials.get(item.part)) * item.quantity
     } else {
       0
     }
