@@ -4,6 +4,7 @@
 pub module
 
 import json { Json }
+import ./amounts { Price }
 import ./catalog { Catalog, Kit, Part, PartNumber }
 import ./counter { Account, Dealer, Order, Tax, Ticket, UnknownCategory, UnknownSpecial }
 import ./places
@@ -17,6 +18,7 @@ data DealerFile {
   tax: Tax,
   accounts: Map<Text, Account> = Map(),
   returns: ReturnsEntry = ReturnsEntry {},
+  specials: Map<PartNumber, Price> = Map(),
 }
 
 // A Set would refuse a category that's listed twice, which does no harm.
@@ -24,7 +26,7 @@ data ReturnsEntry { restocking_fee: FeeRate = 0, final_sale: List<Text> = [] }
 
 DealerFile is Json
 
-// A mistake in one part, old number, category or account. Its place is such as
+// A mistake in one part, old number, special, category or account. Its place is such as
 // "parts.BLT-8.cost, line 5", and has the names as they are, with any control characters.
 pub data BadEntry { place: Text, reason: Text }
 
@@ -44,7 +46,14 @@ pub fn read_dealer(source: [u8]) -> Dealer
     final_sale: Set.of(file.returns.final_sale),
   }
 
-  Dealer(Catalog(file.parts, file.replacements), file.pricing, file.tax, file.accounts, terms)
+  Dealer(
+    Catalog(file.parts, file.replacements),
+    file.pricing,
+    file.tax,
+    file.accounts,
+    terms,
+    file.specials,
+  )
 }
 
 pub fn read_order(source: [u8]) -> Order fails json.Error { json.decode_strict<Order>(source) }

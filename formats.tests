@@ -90,6 +90,38 @@ test "the first unknown final-sale category by name is refused, after every othe
   )
 }
 
+fn with_specials(specials: Str) -> List<u8> {
+  example.replace(`"parts":`, "\"specials\": {specials}, \"parts\":")
+}
+
+test "specials are optional" {
+  expect read_dealer(example).specials.is_empty()
+  expect read_dealer(with_specials(`{}`)).specials.is_empty()
+}
+
+test "a special's amount is refused as a cost is, and its entry is named" {
+  amount = each(`-1`, `0.855`, `1e30`, `null`, `"cheap"`, `[1]`)
+  expect read_dealer(with_specials("\{\"BLT-8\": {amount}}")) fails BadEntry { .. }
+  expect refusal_of(with_specials("\{\"ALT-300\": 159.99, \"BLT-8\": {amount}}"))
+    == refusal(`0.85`, amount).replace("parts.BLT-8.cost, line 5", "specials.BLT-8, line 2")
+}
+
+test "a part can't have two specials" {
+  expect refusal_of(with_specials(`{"BLT-8": 1, "BLT-8": 2}`))
+    == `"specials.BLT-8, line 2": appears twice`
+}
+
+test "a special's number is refused after every other mistake" {
+  var source = with_specials(`{"AAA-1": 5}`)
+  expect read_dealer(source) fails UnknownSpecial { part: "AAA-1" }
+
+  source = source.replace(`"tax":`, `"returns": {"final_sale": ["tires"]}, "tax":`)
+  expect read_dealer(source) fails UnknownCategory.final_sale("tires")
+
+  source = source.replace(`"part": "HRN-12"`, `"part": "HRN-13"`)
+  expect read_dealer(source) fails catalog.Problem.dead_end("ALT-200", "HRN-13")
+}
+
 test "a category that's misspelled on its only part is noticed through its floor" {
   expect refusal(`"category": "batteries"`, `"category": "batteries "`)
     == "there's a margin floor for category batteries, which no part has"
@@ -126,6 +158,12 @@ const mistakes = [
     reason: "must be at least 1",
   },
   Mistake {
+    list: "specials",
+    entries: `NAME: -1`,
+    place: "specials.NAME",
+    reason: "can't be negative",
+  },
+  Mistake {
     list: "category_floors",
     entries: `NAME: 100`,
     place: "pricing.category_floors.NAME",
@@ -152,7 +190,8 @@ fn with_escapes(name: Str) -> Text {
 }
 
 fn expect_named(mistake: Mistake, name: Str, is_escaped: Bool, is_one_line: Bool) {
-  source = if is_one_line { example.replace("\n", "") } else { copy example }
+  full = with_specials(`{"ALT-300": 159.99}`)
+  source = if is_one_line { full.replace("\n", "") } else { full }
   opening = "\"{mistake.list}\": \{"
   written = if is_escaped { with_escapes(name) } else { json.quote(name) }
   edited = source.replace(opening, "{opening} {mistake.entries.replace("NAME", written)},")
