@@ -28,6 +28,15 @@ awk 'BEGIN {
 "$PROGRAM" dealer.json order.json > ticket
 grep -q 'Total due  *33043\.00$' ticket || { tail -n 12 ticket; exit 1; }
 
+# Every part is on special, so the same units are 12.00 each.
+awk 'NR == 2 {
+  printf "\"specials\": {"
+  for (i = 0; i < 200000; i++) printf "%s\"P%d\": 12", (i ? "," : ""), i
+  print "},"
+} { print }' dealer.json > specials.json
+timeout 30 "$PROGRAM" specials.json order.json > ticket
+grep -q 'Total due  *26436\.40$' ticket || { tail -n 12 ticket; exit 1; }
+
 # Nothing is sold, so each core is checked for a missed refund, and only the oldest number earns one.
 sed 's/"items": \[[^]]*\]/"open_deposits": [{"part": "P0", "amount": 5}]/' order.json > return.json
 "$PROGRAM" dealer.json return.json > ticket

@@ -72,6 +72,17 @@ test "a dealer that's built in code is refused for a floor that reaches no part"
   expect pump_dealer("pumps").quote(Order { items: [Item { part: "PUMP" }] }).totals.due == 200
 }
 
+fn pump_on_special(number: Text) -> Dealer {
+  plain = pump_dealer("pumps")
+  policy = Policy { bands: plain.pricing.bands }
+  Dealer(plain.catalog, policy, plain.tax, specials: Map.of_pairs([(number, 120)]))
+}
+
+test "a caller can put a current part on special, and no other" {
+  expect pump_on_special("PUMP").quote(Order { items: [Item { part: "PUMP" }] }).totals.due == 120
+  expect pump_on_special("X") fails counter.UnknownSpecial { part: "X" }
+}
+
 test "a caller can return a part once, and tell why it's refused again" {
   dealer = pump_dealer("pumps")
   items: List<ReturnItem> = [ReturnItem { part: "PUMP" }]
