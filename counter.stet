@@ -280,6 +280,11 @@ pub fn Dealer.quote(self, order: Order) -> Ticket
   claim if succeeds { result.account == order.account }
   claim if succeeds { result.adds_up() and result.totals.freight == order.freight }
 
+  claim if succeeds {
+    result.totals.parts.units
+      == @parts_cents(@catalog.resolve(order.items).items, @agreement_of(order.account))
+  }
+
   // An account can only lower the prices, and waive the tax and the fees.
   claim if succeeds {
     items = @catalog.resolve(order.items).items

@@ -203,6 +203,73 @@ pub proof fn trade_never_pays_more(dealer: Dealer, order: Order) {
       and trade.totals.core_charges == retail.totals.core_charges
       and trade.cores == retail.cores
   }
+
+  // That holds for each part too, even where a retail customer pays less than the retail price.
+  claim if dealer.quote(order) returns trade
+      and dealer.quote(Order { ..order, account: none }) returns retail {
+    every line in trade.lines {
+      every walk_in in retail.lines {
+        if line.part == walk_in.part { line.price.charged <= walk_in.price.charged }
+      }
+    }
+  }
+}
+
+// The dealers differ in nothing but their specials.
+pub spec fn Dealer.has_terms_of(self, other: Dealer) -> Bool {
+  identical(@catalog, other.catalog)
+    and identical(@pricing, other.pricing)
+    and identical(@tax, other.tax)
+    and identical(@accounts, other.accounts)
+    and identical(@return_terms, other.return_terms)
+}
+
+// This dealer is the other one with any number of specials added.
+pub spec fn Dealer.adds_specials_to(self, other: Dealer) -> Bool {
+  @has_terms_of(other) and every number, price in other.specials { @specials.get(number) == price }
+}
+
+// Adding specials makes no order dearer, and gets none refused, whoever the customer is.
+pub proof fn specials_never_cost_more(before: Dealer, after: Dealer, order: Order) {
+  require after.adds_specials_to(before)
+  claim if before.quote(order) returns _ { not after.quote(order) fails }
+  claim if before.quote(order) returns regular and after.quote(order) returns reduced {
+    reduced.totals.due <= regular.totals.due
+  }
+
+  if before.catalog.resolve(order.items) returns resolution {
+    special_charges_are_no_more(before, after, resolution.items, order.account, order.freight)
+  }
+}
+
+proof fn special_charges_are_no_more(
+  before: Dealer,
+  after: Dealer,
+  items: [Item],
+  account: Text?,
+  freight: Price,
+) {
+  require after.adds_specials_to(before)
+  claim after.charges_cents(items, account, freight)
+    <= before.charges_cents(items, account, freight)
+
+  agreement = before.agreement_of(account)
+  prove 0 <= after.parts_cents(items, agreement)
+  prove after.parts_cents(items, agreement) <= before.parts_cents(items, agreement)
+}
+
+// A part that isn't on special has the same price and basis, whatever else is on special.
+pub proof fn other_parts_keep_their_prices(before: Dealer, after: Dealer, order: Order) {
+  require after.has_terms_of(before), before.specials.is_empty()
+  claim if before.quote(order) returns regular and after.quote(order) returns ticket {
+    every line in ticket.lines {
+      every usual in regular.lines {
+        if line.part == usual.part and not after.specials.has(line.part) {
+          line.price == usual.price
+        }
+      }
+    }
+  }
 }
 
 // Each deposit is refunded for a returned part, is refunded for a core, or stays open: one of the
