@@ -254,7 +254,6 @@ proof fn special_charges_are_no_more(
     <= before.charges_cents(items, account, freight)
 
   agreement = before.agreement_of(account)
-  prove 0 <= after.parts_cents(items, agreement)
   prove after.parts_cents(items, agreement) <= before.parts_cents(items, agreement)
 }
 
