@@ -11,6 +11,7 @@ import ../../samples { item }
 
 const dealer: [u8] = embed "../../examples/dealer.json"
 const order: [u8] = embed "../../examples/order.json"
+const core_return: [u8] = embed "../../examples/core-return.json"
 const part_return: [u8] = embed "../../examples/part-return.json"
 
 fn with_examples(scene: fn()) {
@@ -483,5 +484,43 @@ test "a bad special refuses the dealer, whatever the order" with scenarios {
     advertise(specials)
     expect run_command("dealer.json order.json") == refused("dealer: {reason}")
     expect run_command("dealer.json", input: `{}`) == refused("dealer: {reason}")
+  })
+}
+
+// The example dealer, with a cost of 0 for ALT-300.
+fn dealer_without_cost() -> List<u8> { dealer.replace("120.00", "0") }
+
+test "a part that costs 0 isn't sold, whatever the account or special" with scenarios {
+  with_examples(() => {
+    advertise(each(`{}`, `{"ALT-300": 159.99}`), dealer_without_cost())
+    refusal = refused("order: ALT-300 has a cost of 0, so it can't be priced")
+    expect outcome_of(Order { items: [item("ALT-300")] }) == refusal
+    expect run_command("dealer.json order.json") == refusal
+  })
+}
+
+test "the first part that costs 0 is named, after an order's other mistakes" with scenarios {
+  with_examples(() => {
+    write_file("dealer.json", dealer_without_cost().replace("0.85", "0"))
+    var next = Order { items: [item("BLT-8"), item("ALT-300")] }
+    expect outcome_of(next) == refused("order: ALT-300 has a cost of 0, so it can't be priced")
+
+    next.returns.push(Return { receipt: Receipt { lines: [], tax: 0 }, items: [back("HRN-12")] })
+    expect outcome_of(next) == refused("order: return 1: HRN-12 isn't on the receipt")
+
+    next.items.push(item("ZZZ-1"))
+    expect outcome_of(next) == refused("order: ZZZ-1 isn't in the catalog")
+
+    next.account = "hill"
+    expect outcome_of(next) == refused("order: there's no trade account named hill")
+  })
+}
+
+test "a part that costs 0 still comes back, as do its cores, and other parts sell" with scenarios {
+  with_examples(() => {
+    write_file("dealer.json", dealer_without_cost())
+    expect ticket_for(Order { items: [item("BLT-8", 3)] }).totals.due == 5.52
+    expect ticket_from("dealer.json", core_return.utf8_lossy()).totals.due == -45
+    expect ticket_from("dealer.json", part_return.utf8_lossy()).totals.due == -203.82
   })
 }
