@@ -220,6 +220,11 @@ pub fn Dealer.quote(self, order: Order) -> Ticket
 
   claim if fails BadReturn(mistake) { mistake.is_in(order.returns) }
 
+  // Nothing is given away.
+  claim if succeeds {
+    every line in result.lines { line.price.charged > 0 }
+  }
+
   // The lines are fairly priced, and are just what the order's numbers come to.
   claim if succeeds {
     every line in result.lines { @is_fair(line) }
