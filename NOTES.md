@@ -24,6 +24,7 @@
 17. A special never makes anyone's ticket dearer.
 18. A part that isn't on special is priced as if there were no specials.
 19. No ticket is priced while one of my specials is for an old or unknown number.
+20. No ticket sells a part for 0.00.
 
 ## Other rules
 - Part numbers, categories and account names match exactly, including their case.
@@ -31,6 +32,7 @@
 - Of several mistakes in a dealer, one is named: a problem in the catalog first, then a floor's category, then an account's, then a final-sale one, then a special's number. Among accounts, categories or specials it's the first by name, sorted by bytes as part numbers are.
 - A refusal gives an entry's whole name, with its JSON escapes undone. The command prints a control character in it as `\x0a` or the like.
 - A file that isn't valid JSON is refused as a whole, and no entry is named. A syntax error has its line and column, or its byte in a file of one line. A file that isn't UTF-8 has neither.
+- An order that would sell a part that costs 0, and is too large as well, may be refused for either.
 - A ticket has one line for each current part, in order of part number, however many ways it was asked for.
 - A markup or a discount is rounded to the nearest cent for each unit, and tax once for the ticket. Half a cent goes up. A floor is always rounded up.
 - A margin floor above the band's price lifts the retail price too, so that it can't put a trade price above retail.

@@ -193,9 +193,17 @@ pub UnknownAccount is Shown {
   fn text(self) -> Text { "there's no trade account named {@name}" }
 }
 
+// An order would sell a part with a cost of 0, which stands for one that isn't known yet.
+pub data UnknownCost { part: PartNumber }
+
+pub UnknownCost is Shown {
+  fn text(self) -> Text { "{@part} has a cost of 0, so it can't be priced" }
+}
+
 pub fn Dealer.quote(self, order: Order) -> Ticket
-    fails UnknownAccount | catalog.Problem | BadReturn | amounts.TooLarge {
-  // An order is refused only for its account, by one of these steps, or for too large an amount.
+    fails UnknownAccount | catalog.Problem | BadReturn | UnknownCost | amounts.TooLarge {
+  // An order is refused only for its account, by one of these steps, for a cost of 0, or for too
+  // large an amount.
   claim succeeds
     == (@serves(order.account)
       and @catalog.resolve(order.items) returns resolution
@@ -205,6 +213,7 @@ pub fn Dealer.quote(self, order: Order) -> Ticket
         @all_deposits(returned.open_deposits, resolution.items),
         order.cores,
       ) returns cores
+      and @has_costs(resolution.items)
       and @has_retail_prices(resolution.items)
       and @charges_cents(resolution.items, order.account, order.freight)
           + @fee_cents(returned.refunds, order.account)
@@ -219,6 +228,15 @@ pub fn Dealer.quote(self, order: Order) -> Ticket
   }
 
   claim if fails BadReturn(mistake) { mistake.is_in(order.returns) }
+
+  // A cost is blamed only if the account, the numbers and the returns are good, and then it's the
+  // first by part number.
+  claim if fails UnknownCost { part } {
+    @serves(order.account)
+      and @take_back(order) returns _
+      and @catalog.resolve(order.items) returns resolution
+      and @is_first_without_cost(part, resolution.items)
+  }
 
   // Nothing is given away.
   claim if succeeds {
@@ -325,6 +343,7 @@ pub fn Dealer.quote(self, order: Order) -> Ticket
 
   // Returns go first, and cores get only the deposits that they leave, so none is refunded twice.
   returned = @take_returns(order, is_free: account?.free_returns == true)
+  @check_costs(resolution.items)
   cores =
     deposits.settle(@catalog, @all_deposits(returned.open_deposits, resolution.items), order.cores)
 
@@ -396,6 +415,14 @@ fn Dealer.find_account(self, name: Text?) -> read Account? {
   wanted = try name
   account = @accounts.get(wanted) else fail UnknownAccount { name: wanted }
   account
+}
+
+fn Dealer.check_costs(self, items: [Item]) {
+  claim succeeds == @has_costs(items)
+  claim if fails UnknownCost { part } { @is_first_without_cost(part, items) }
+
+  unknown = items.filter(item => @catalog.parts[item.part].cost == 0)
+  if unknown.map(item => item.part).min() is some(part) { fail UnknownCost { part } }
 }
 
 fn Dealer.price_lines(self, items: [Item], account: read Account?) -> List<Line> {

@@ -157,8 +157,22 @@ spec fn Dealer.has_retail_prices(self, items: [Item]) -> Bool {
   }
 }
 
-// An order for known numbers with good returns is priced, unless something in it is too large to
-// work out.
+spec fn Dealer.lacks_cost(self, number: PartNumber) -> Bool {
+  @catalog.parts.get(number) is some(part) and part.cost == 0
+}
+
+spec fn Dealer.has_costs(self, items: [Item]) -> Bool {
+  every item in items { not @lacks_cost(item.part) }
+}
+
+spec fn Dealer.is_first_without_cost(self, number: PartNumber, items: [Item]) -> Bool {
+  @lacks_cost(number)
+    and (any item in items { item.part == number })
+    and every item in items { number <= item.part or not @lacks_cost(item.part) }
+}
+
+// An order for known numbers with good returns is priced, unless it would sell a part that costs 0,
+// or something in it is too large to work out.
 pub proof fn good_order_is_priced(dealer: Dealer, order: Order) {
   require dealer.serves(order.account), dealer.catalog.can_supply(order.items)
   require refunds.can_take_back(order.returns, order.open_deposits)
@@ -166,6 +180,7 @@ pub proof fn good_order_is_priced(dealer: Dealer, order: Order) {
   claim if dealer.quote(order) fails and dealer.take_back(order) returns returned {
     items = dealer.catalog.resolve(order.items).items
     not deposits.can_settle(dealer.all_deposits(returned.open_deposits, items), order.cores)
+      or not dealer.has_costs(items)
       or not dealer.has_retail_prices(items)
       or dealer.charges_cents(items, order.account, order.freight)
           + dealer.fee_cents(returned.refunds, order.account)
