@@ -524,3 +524,56 @@ test "a part that costs 0 still comes back, as do its cores, and other parts sel
     expect ticket_from("dealer.json", part_return.utf8_lossy()).totals.due == -203.82
   })
 }
+
+// ALT-400 takes ALT-300's place among the parts and in ALT-200's kit, and these entries are added
+// to the replacements.
+fn renumber_alternator(entries: Str) {
+  write_file(
+    "dealer.json",
+    dealer.replace("ALT-300", "ALT-400").replace(`"ALT-100":`, "{entries}, \"ALT-100\":"),
+  )
+}
+
+const alternator_deposit = Deposit { part: "ALT-300", amount: 45 }
+
+fn ticket_for_cores(numbers: [Text]) -> Ticket {
+  ticket_for(Order {
+    cores: numbers.map(number => item(number)),
+    open_deposits: [alternator_deposit],
+  })
+}
+
+test "a deposit follows its number when that's replaced one for one" with scenarios {
+  with_examples(() => {
+    renumber_alternator(
+      each(
+        `"ALT-300": [{"part": "ALT-400"}]`,
+        `"ALT-300": [{"part": "ALT-350"}], "ALT-350": [{"part": "ALT-400"}]`,
+      )
+    )
+
+    for number in ["ALT-100", "ALT-400"] {
+      ticket = ticket_for_cores([number])
+      expect ticket.totals.due == -45
+      expect ticket.cores.credits.map(credit => credit.cancels) == [alternator_deposit]
+    }
+
+    both = ticket_for_cores(["ALT-100", "ALT-400"])
+    expect both.totals.due == -45 and both.cores.uncredited_cores == [item("ALT-400")]
+  })
+}
+
+test "a deposit doesn't follow its number into a kit, or to two units" with scenarios {
+  with_examples(() => {
+    renumber_alternator(
+      each(
+        `"ALT-300": [{"part": "ALT-400"}, {"part": "BLT-8"}]`,
+        `"ALT-300": [{"part": "ALT-400", "quantity": 2}]`,
+      )
+    )
+
+    ticket = ticket_for_cores(["ALT-400"])
+    expect ticket.totals.due == 0 and ticket.cores.open_deposits == [alternator_deposit]
+    expect ticket_for_cores(["ALT-300"]).totals.due == -45
+  })
+}
