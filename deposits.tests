@@ -1,4 +1,4 @@
-import ./catalog { Part }
+import ./catalog { Kit, Part }
 
 fn core(part: PartNumber, quantity: Quantity = 1) -> Item { Item { part, quantity } }
 
@@ -122,4 +122,79 @@ test "no search finds a larger refund" (returned: [Returned; 3], held: [Held; 4]
   singles = returned.flat_map(entry => List.filled(entry.quantity, entry.number))
   expect total_value(settlement.credits.map(given => given.cancels)).units
     == 100 * best_refund(singles, held, held.map(entry => Int(entry.quantity)))
+}
+
+// Picks one of the numbers that there are so far.
+type Pick { place: u8, quantity: Few }
+type DrawnKit { first: Pick, second: Pick? }
+
+// A and B are current, and each kit replaces one more old number.
+fn drawn_catalog(kits: [DrawnKit]) -> Catalog {
+  part = Part { description: "Part", cost: 1 }
+  parts: Map<PartNumber, Part> = Map.of_pairs([("A", part), ("B", part)])
+
+  var replacements = Map<PartNumber, Kit>()
+  for at, drawn in kits {
+    numbers = parts.keys() + replacements.keys()
+    var picks: List<Pick> = [drawn.first]
+    if drawn.second is some(second) { picks.push(second) }
+    replacements["OLD{at}"] =
+      picks.map(pick => core(numbers[Int(pick.place) % numbers.size], pick.quantity))
+  }
+
+  Catalog(parts, replacements)
+}
+
+// Replaces a current part one for one, by a new number or another current part.
+fn Catalog.renumbered(self, from: PartNumber, to: PartNumber, updates_kits: Bool) -> Catalog {
+  var parts = copy @parts, replacements = copy @replacements
+  parts[to] = parts.swap_remove(from) else panic("the part is current")
+  if updates_kits {
+    for number, kit in @replacements {
+      replacements[number] =
+        kit.map(item => if item.part == from { Item { ..item, part: to } } else { item })
+    }
+  }
+
+  replacements[from] = [core(to)]
+  Catalog(parts, replacements)
+}
+
+fn Catalog.refunds(self, handed_in: PartNumber, paid_on: PartNumber) -> Bool {
+  paid = deposit(paid_on, 45)
+  settle(self, [paid], [core(handed_in)]).credits == [credit(handed_in, paid)]
+}
+
+type Renumbering { is_first_part: Bool, is_to_other_part: Bool, updates_kits: Bool }
+
+test "a core still fits its deposit after any part is replaced one for one" (
+  kits: [DrawnKit; 3],
+  changes: [Renumbering; 3],
+) {
+  var before = drawn_catalog(kits)
+  for at, change in changes {
+    current = if change.is_first_part {
+      before.parts.keys()
+    } else {
+      before.parts.keys().reversed()
+    }
+
+    to: PartNumber = if change.is_to_other_part and current.size > 1 {
+      current[1]
+    } else {
+      "NEW{at}"
+    }
+
+    after = before.renumbered(current[0], to, change.updates_kits)
+
+    numbers = current + before.replacements.keys()
+    for handed_in in numbers {
+      for paid_on in numbers {
+        if before.refunds(handed_in, paid_on) { expect after.refunds(handed_in, paid_on) }
+      }
+    }
+
+    expect after.refunds(to, current[0])
+    before = after
+  }
 }
