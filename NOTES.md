@@ -25,6 +25,7 @@
 18. A part that isn't on special is priced as if there were no specials.
 19. No ticket is priced while one of my specials is for an old or unknown number.
 20. No ticket sells a part for 0.00.
+21. A core still fits its deposit after I replace a current part one for one, and update my kits.
 
 ## Other rules
 - Part numbers, categories and account names match exactly, including their case.
@@ -40,7 +41,7 @@
 - A part at the bottom of one band can retail for less than one at the top of the band below.
 - Freight is passed on as it's given, with no markup or discount.
 - Core charges aren't taxed, so a refund is exactly the deposit that was paid.
-- A core fits a deposit on its own number, or on any number that replaced it, directly or not.
+- A core fits a deposit on its own number, or on any number that replaced it, directly or not. It also fits one whose number was replaced one for one by any of those, in one step or several. So two old numbers that were both replaced one for one by the same number fit each other's deposits.
 - An old core whose number was replaced by a kit cancels one deposit on a part of that kit, whichever refunds the customer the most.
 - A core that fits no open deposit earns nothing, and is listed on the ticket, even if its number is unknown.
 - Of two equal deposits, the earlier is canceled first. Of two cores that fit the last deposit, the earlier is credited. If the credited cores can be paired with the canceled deposits in several ways, the ticket shows any one of them.
@@ -58,6 +59,6 @@
 - A receipt needs all of its fields, so that a lost mark or core charge isn't read as none. A return may have no items, and then refunds nothing.
 - A ticket's JSON from before there were receipts is read with an empty one.
 - The library saves nothing, and the caller vouches for earlier deposits and receipts. An order that's sent twice is refunded twice, and a made-up deposit or receipt is refunded in full.
-- A chain of thousands of numbers may be slow to settle. It's followed once for each different number that's handed in, so 8,000 numbers from one chain take 2 s, and that grows with the square. So does memory, if each has a deposit too.
+- A chain of thousands of numbers may be slow to settle. It's followed once for each different number that's handed in, so 8,000 numbers from one chain take 2 s, and that grows with the square. So does memory, if each has a deposit too and isn't replaced one for one.
 - An order is refused if a quantity doesn't fit in 63 bits, or in cents, a part's retail price, the value of a receipt that's brought, all that the ticket charges (with fees), or all that it pays back (for cores and returns). An agreed price that doesn't fit is capped at retail.
 - An order is refused if it hands in 2^32 cores or more. It may be if its entries for cores and deposits, plus its cores' different numbers × its deposits' different numbers, come to more than 2^30 − 2.

@@ -146,6 +146,37 @@ pub fn Catalog.numbers_from(self, start: PartNumber) -> Set<PartNumber> {
   })
 }
 
+// The latest number for each of these, and for those on their way, so that a chain that several of
+// them share is followed only once.
+pub fn Catalog.latest_numbers(self, starts: [PartNumber]) -> Map<PartNumber, PartNumber> {
+  claim every start in starts { result.has(start) }
+  claim every number, last in result { last == @latest_number(number) }
+
+  var latest = Map<PartNumber, PartNumber>()
+  for start in starts {
+    invariant every known, last in latest { last == @latest_number(known) }
+
+    var passed: List<PartNumber> = [start], number = copy start
+    while not latest.has(number) and @sole_replacement(number) is some(next) {
+      invariant every earlier in passed { @latest_number(earlier) == @latest_number(number) }
+
+      passed.push(next)
+      number = next
+    }
+
+    last = copy (latest.get(number) else number)
+    for earlier in passed { latest[earlier] = last }
+  }
+
+  latest
+}
+
+// What replaced this number one for one, if anything did.
+fn Catalog.sole_replacement(self, number: PartNumber) -> PartNumber? {
+  [item] = try @replacements.get(number) else return none
+  if item.quantity == 1 { item.part } else { none }
+}
+
 // One step along a chain. The quantities in `by` are for all of the units that were replaced.
 pub data Substitution { replaced: Item, by: List<Item> }
 

@@ -153,6 +153,15 @@ pub spec fn Catalog.leads_to(self, number: PartNumber, target: PartNumber) -> Bo
   any item in kit { @leads_to(item.part, target) }
 }
 
+// What a number has become by being replaced one for one, in any number of steps. It's an old
+// number itself if a kit replaced it next.
+pub spec fn Catalog.latest_number(self, number: PartNumber) -> PartNumber {
+  decreases depth(@depths, number)
+
+  kit = @replacements.get(number) else return number
+  if kit.size == 1 and kit[0].quantity == 1 { @latest_number(kit[0].part) } else { number }
+}
+
 proof fn chain_goes_on(catalog: Catalog, start: PartNumber, number: PartNumber, next: PartNumber) {
   require is_replaced_by(catalog.replacements, number, next)
   decreases depth(catalog.depths, start)
@@ -164,6 +173,19 @@ proof fn chain_goes_on(catalog: Catalog, start: PartNumber, number: PartNumber, 
     } by {
       chain_goes_on(catalog, item.part, number, next)
     }
+  }
+}
+
+// A chain that reaches a number goes on to its latest one, so no fit is lost by going by that.
+pub proof fn chain_reaches_latest(catalog: Catalog, start: PartNumber, number: PartNumber) {
+  decreases depth(catalog.depths, number)
+  claim if catalog.leads_to(start, number) {
+    catalog.leads_to(start, catalog.latest_number(number))
+  }
+
+  if catalog.replacements.get(number) is some(kit) {
+    chain_goes_on(catalog, start, number, kit[0].part)
+    chain_reaches_latest(catalog, start, kit[0].part)
   }
 }
 

@@ -31,15 +31,20 @@ pub spec fn Settlement.accounts_for_deposits(self, deposits: [Deposit]) -> Bool 
   }
 }
 
-// A core fits a deposit on its own number, or on any number that replaced it.
+// A core fits a deposit on its own number, on any number that replaced it, and on any that one of
+// those replaced one for one. In each case, its chains pass the deposit's latest number.
+pub spec fn does_fit(catalog: Catalog, core: PartNumber, deposit: PartNumber) -> Bool {
+  catalog.leads_to(core, catalog.latest_number(deposit))
+}
+
 pub spec fn Settlement.credits_only_fits(self, catalog: Catalog) -> Bool {
-  every credit in @credits { catalog.leads_to(credit.core, credit.cancels.part) }
+  every credit in @credits { does_fit(catalog, credit.core, credit.cancels.part) }
 }
 
 // No core earns nothing while a deposit that it fits stays open.
 pub spec fn Settlement.misses_no_refund(self, catalog: Catalog) -> Bool {
   every core in @uncredited_cores {
-    every deposit in @open_deposits { not catalog.leads_to(core.part, deposit.part) }
+    every deposit in @open_deposits { not does_fit(catalog, core.part, deposit.part) }
   }
 }
 

@@ -41,30 +41,35 @@ pub fn settle(catalog: Catalog, deposits: [Deposit], cores: [Item]) -> Settlemen
   claim if succeeds { result.credits_only_fits(catalog) }
   claim if succeeds { result.misses_no_refund(catalog) }
 
+  // A deposit is paired under its latest number, but keeps its own in the settlement.
+  numbers = Set.of(deposits.map(deposit => deposit.part)).keys()
+  latest = catalog.latest_numbers(numbers)
+  fits = find_fits(catalog, Set.of(numbers.map(number => latest[number])), cores)
+
   largest_first = deposits.sorted_by(deposit => -deposit.amount.units)
-  held = largest_first.map(deposit => Item { part: deposit.part, quantity: deposit.quantity })
-  fits = find_fits(catalog, deposits, cores)
+  held =
+    largest_first.map(deposit => Item { part: latest[deposit.part], quantity: deposit.quantity })
   settlement = apply(matching.pair_off(cores, held, fits), largest_first, cores)
+  prove every open in settlement.open_deposits {
+    numbers.has(open.part) and latest.get(open.part) == catalog.latest_number(open.part)
+  }
 
   // Nothing is proved about how much the flow pairs off.
-  if settlement.has_pair_left(fits) { panic("as many cores as possible are paired") }
+  if settlement.has_pair_left(fits, latest) { panic("as many cores as possible are paired") }
   settlement
 }
 
 // Lists which of the cores' numbers fit which of the deposits', once each.
-fn find_fits(catalog: Catalog, deposits: [Deposit], cores: [Item]) -> List<Fit> {
-  claim result.size <= number_pairs(deposits, cores)
+fn find_fits(catalog: Catalog, held: Set<PartNumber>, cores: [Item]) -> List<Fit> {
+  claim result.size <= Set.of(cores.map(core => core.part)).size * held.size
   claim every fit in result { catalog.leads_to(fit.core, fit.deposit) }
   claim every core in cores {
-    every deposit in deposits {
-      if catalog.leads_to(core.part, deposit.part) {
-        result.has(Fit { core: core.part, deposit: deposit.part })
-      }
+    every deposit in held {
+      if catalog.leads_to(core.part, deposit) { result.has(Fit { core: core.part, deposit }) }
     }
   }
 
   returned = Set.of(cores.map(core => core.part)).keys()
-  held = Set.of(deposits.map(deposit => deposit.part))
 
   var fits = List<Fit>()
   for at, core in returned {
@@ -149,14 +154,14 @@ fn apply(pairings: [Pairing], deposits: [Deposit], cores: [Item]) -> Settlement 
   }
 }
 
-fn Settlement.has_pair_left(self, fits: [Fit]) -> Bool {
+fn Settlement.has_pair_left(self, fits: [Fit], latest: Map<PartNumber, PartNumber>) -> Bool {
   claim result == any fit in fits {
     (any core in @uncredited_cores { core.part == fit.core })
-      and any deposit in @open_deposits { deposit.part == fit.deposit }
+      and any deposit in @open_deposits { latest.get(deposit.part) == fit.deposit }
   }
 
   spare = Set.of(@uncredited_cores.map(core => core.part))
-  open = Set.of(@open_deposits.map(deposit => deposit.part))
+  open = Set.of(@open_deposits.map(deposit => latest[deposit.part]))
   fits.any(fit => spare.has(fit.core) and open.has(fit.deposit))
 }
 

@@ -58,6 +58,14 @@ test "one part of a kit doesn't cancel the deposit on the unit that the kit repl
   expect settled([deposit("OLD", 45)], [core("B")]).credits.is_empty()
 }
 
+test "deposits on a number and on its one-for-one replacement go by amount, and then by turn" {
+  (first, second) = each(("OLDER", "OLD"), ("OLD", "OLDER"))
+  expect settled(
+    [deposit(first, 45), deposit(second, 50), deposit(second, 45)],
+    [core("OLD", 2)],
+  ).credits == [credit("OLD", deposit(second, 50)), credit("OLD", deposit(first, 45))]
+}
+
 test "of two equal deposits, the earlier is canceled" {
   expect settled([deposit("B", 20), deposit("A", 20)], [core("OLD")]).open_deposits
     == [deposit("A", 20)]
@@ -86,7 +94,7 @@ test "a repeated number's entries are each used in their own turn" {
 // What each core fits in the catalog of `settled`, written out by hand.
 table Number | text: PartNumber | fits: Str {
   older      | "OLDER"          | "OLDER OLD A B"
-  kit        | "OLD"            | "OLD A B"
+  kit        | "OLD"            | "OLDER OLD A B"
   a          | "A"              | "A"
   b          | "B"              | "B"
   gone       | "GONE"           | "GONE"
@@ -163,6 +171,28 @@ fn Catalog.renumbered(self, from: PartNumber, to: PartNumber, updates_kits: Bool
 fn Catalog.refunds(self, handed_in: PartNumber, paid_on: PartNumber) -> Bool {
   paid = deposit(paid_on, 45)
   settle(self, [paid], [core(handed_in)]).credits == [credit(handed_in, paid)]
+}
+
+// The rule for a fit, one step at a time.
+fn Catalog.fits_by_model(self, handed_in: PartNumber, paid_on: PartNumber) -> Bool {
+  if handed_in == paid_on { return true }
+  if @replacements.get(paid_on) is some([only])
+      and only.quantity == 1
+      and @fits_by_model(handed_in, only.part) {
+    return true
+  }
+
+  @replacements.get(handed_in) is some(kit) and kit.any(item => @fits_by_model(item.part, paid_on))
+}
+
+test "a core earns just the deposits that a model says it fits" (kits: [DrawnKit; 6]) {
+  catalog = drawn_catalog(kits)
+  numbers = catalog.parts.keys() + catalog.replacements.keys()
+  for handed_in in numbers {
+    settlement = settle(catalog, numbers.map(number => deposit(number, 45)), [core(handed_in, 9)])
+    expect settlement.open_deposits.map(open => open.part)
+      == numbers.filter(paid_on => not catalog.fits_by_model(handed_in, paid_on))
+  }
 }
 
 type Renumbering { is_first_part: Bool, is_to_other_part: Bool, updates_kits: Bool }

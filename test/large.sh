@@ -69,6 +69,15 @@ expect_refund 10000 P0 5 50000.00
 # deposits of 6.00 and 7.00.
 expect_refund 30000 'OLD1 P1 OLD2' '5 6 7' 130000.00
 
+# Each number on the chain has a deposit, and each of those follows the chain to its last old number.
+awk 'BEGIN {
+  printf "{\"cores\": [{\"part\": \"OLD200000\", \"quantity\": 20}], \"open_deposits\": ["
+  for (i = 1; i < 200000; i++) printf "%s{\"part\": \"OLD%d\", \"amount\": 5}\n", (i > 1 ? "," : ""), i
+  print "]}"
+}' > renumbered.json
+timeout 30 "$PROGRAM" dealer.json renumbered.json > ticket
+grep -q 'Refund due  *100\.00$' ticket || { head -n 32 ticket; exit 1; }
+
 # Edits the dealer by the sed command $1, puts it on one line, and expects a refusal that has $2.
 expect_refusal() {
   sed "$1" dealer.json | tr -d '\n' > refused.json
