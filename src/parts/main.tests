@@ -577,3 +577,61 @@ test "a deposit doesn't follow its number into a kit, or to two units" with scen
     expect ticket_for_cores(["ALT-300"]).totals.due == -45
   })
 }
+
+// The words of each row for a returned part's deposit.
+fn deposit_rows(next: Order) -> List<Text> {
+  text = outcome_of(next).stdout
+  text.lines()
+    .filter(line => line.contains("Deposit refunded"))
+    .map(line => line.words().list().join(" "))
+}
+
+test "a returned part refunds an older deposit after the core charge has changed" with scenarios {
+  with_examples(() => {
+    first = ticket_for(Order { items: [item("ALT-300")] })
+    write_file("dealer.json", dealer.replace("45.00", "50.00"))
+    second = ticket_for(Order {
+      items: [item("ALT-300")],
+      cores: [item("ALT-300")],
+      open_deposits: first.cores.open_deposits,
+    })
+
+    next = Order {
+      returns: [Return { receipt: second.receipt, items: [back("ALT-300")] }],
+      open_deposits: second.cores.open_deposits,
+    }
+
+    third = ticket_for(next)
+    expect (first.totals.due, second.totals.due, third.totals.due) == (239.85, 194.85, -239.85)
+    expect deposit_rows(next) == ["1 ALT-300 Deposit refunded -45.00 -45.00"]
+    expect third.returns[0].lines[0].no_open_deposit == 0 and third.cores.open_deposits.is_empty()
+  })
+}
+
+test "returned parts take the deposit that's equal to theirs, and then the earliest"
+    with scenarios {
+  with_examples(() => {
+    receipt = Receipt { lines: [sold("ALT-300", 4, 180, core_charge: 50)], tax: 59.40 }
+    open: List<Deposit> = [
+      Deposit { part: "BAT-48", amount: 18 },
+      Deposit { part: "ALT-300", amount: 40 },
+      Deposit { part: "ALT-300", amount: 55 },
+      Deposit { part: "ALT-300", amount: 50 },
+    ]
+
+    var next = Order {
+      returns: [Return { receipt, items: [back("ALT-300", 2)] }],
+      open_deposits: open,
+    }
+
+    two = ticket_for(next)
+    expect two.totals.due == -479.70 and two.cores.open_deposits == [open[2], open[0]]
+    expect deposit_rows(next)
+      == ["1 ALT-300 Deposit refunded -50.00 -50.00", "1 ALT-300 Deposit refunded -40.00 -40.00"]
+
+    next.returns[0].items[0].quantity = 4
+    four = ticket_for(next)
+    expect four.totals.returned_deposits == 145 and four.totals.due == -924.40
+    expect four.returns[0].lines[0].no_open_deposit == 1 and four.cores.open_deposits == [open[0]]
+  })
+}
