@@ -140,7 +140,8 @@ spec fn were_canceled(lines: [ReturnedLine], before: Ledger, after: Ledger) -> B
     }
 }
 
-// Each deposit is refunded once, at its own amount, or stays open, and then no part wanted it.
+// Each deposit is refunded once, at its own amount, or stays open, and then no unit of its part is
+// said to have no open deposit.
 pub spec fn accounts_for_deposits(refunds: [Refund], left: [Deposit], before: [Deposit]) -> Bool {
   opaque
   (every part: PartNumber {
@@ -151,7 +152,7 @@ pub spec fn accounts_for_deposits(refunds: [Refund], left: [Deposit], before: [D
   })
     and every given in refunds {
       every line in given.lines {
-        line.no_open_deposit == 0 or units_held(left, line.part, line.core_charge) == 0
+        line.no_open_deposit == 0 or every open in left { open.part != line.part }
       }
     }
 }
