@@ -26,6 +26,7 @@
 19. No ticket is priced while one of my specials is for an old or unknown number.
 20. No ticket sells a part for 0.00.
 21. A core still fits its deposit after I replace a current part one for one, and update my kits.
+22. A returned part is said to have no open deposit only if none that I brought is left on that part.
 
 ## Other rules
 - Part numbers, categories and account names match exactly, including their case.
@@ -51,7 +52,8 @@
 - The tax refunded is the receipt's tax × the value returned ÷ the value of all its lines, without core charges. It's 0 if that value is 0, even if a made-up receipt has tax.
 - The restocking fee is a percentage of the value of the returned units that aren't defective. It's untaxed, and waived if the order's account has `free_returns`.
 - The fee and the tax refunded are each rounded once for each return. Half a cent goes up.
-- Each returned unit with a core charge cancels the earliest of the order's open deposits with the same part and amount. If none is left, the part is still taken back, and the ticket says so. It never cancels a deposit that's charged on the same ticket.
+- Each returned unit with a core charge cancels the earliest of the order's open deposits with the same part and amount. If none is left at its turn, it cancels the earliest that's left on that part, and refunds that deposit's own amount, even if a later unit's core charge is that amount. If the part has none left at all, it's still taken back, and the ticket says so. It never cancels a deposit that's charged on the same ticket.
+- A returned item prints one row for each amount of deposit that it refunded: its own core charge first, and then the others in the order that they were canceled.
 - Returns go first, in the order given, and so do the items of each. Cores then settle against the remaining deposits and the ticket's new ones.
 - A part sold in a final-sale category is marked on the ticket and its receipt. The receipt's mark decides, and such a part comes back only if it's defective.
 - One bad return refuses the whole order: for a receipt that lists a part twice, a part that's not on it, a final sale, or more units than it has. The first bad return is named. In it, a part that's listed twice comes first, and then the first bad item, for the first of those reasons. An unknown account or part comes before any return.

@@ -5,11 +5,13 @@ pub spec fn value_in_cents(deposits: [Deposit]) -> Int {
   deposits.sum(deposit => deposit.amount.units * deposit.quantity)
 }
 
+pub spec fn unit_count(deposits: [Deposit]) -> Int { deposits.sum(deposit => deposit.quantity) }
+
 pub spec fn refund_in_cents(credits: [Credit]) -> Int {
   value_in_cents(credits.map(credit => credit.cancels))
 }
 
-spec fn Deposit.is_for(self, part: PartNumber, amount: Price) -> Bool {
+pub spec fn Deposit.is_for(self, part: PartNumber, amount: Price) -> Bool {
   @part == part and @amount == amount
 }
 
@@ -62,6 +64,28 @@ pub spec fn units_refunded(credits: [Credit], part: PartNumber, amount: Price) -
 
 pub spec fn units_held(deposits: [Deposit], part: PartNumber, amount: Price) -> Int {
   deposits.sum(deposit => if deposit.is_for(part, amount) { deposit.quantity } else { 0 })
+}
+
+pub proof fn each_deposit_is_held(deposits: [Deposit]) {
+  claim every deposit in deposits { units_held(deposits, deposit.part, deposit.amount) > 0 }
+
+  if deposits.size > 0 { each_deposit_is_held(deposits[..deposits.size - 1]) }
+}
+
+// Deposits that all have the same part and amount can be counted as one.
+pub proof fn equal_deposits_add_up(deposits: [Deposit], part: PartNumber, amount: Price) {
+  require every deposit in deposits { deposit.is_for(part, amount) }
+  claim value_in_cents(deposits) == amount.units * unit_count(deposits)
+  claim every number: PartNumber {
+    every price: Price {
+      units_held(deposits, number, price)
+        == if number == part and price == amount { unit_count(deposits) } else { 0 }
+    }
+  }
+
+  if deposits.size > 0 {
+    equal_deposits_add_up(deposits[..deposits.size - 1], part, amount)
+  }
 }
 
 // The flow can count these cores, and has room for an edge for each entry, and one from each core's

@@ -1,35 +1,69 @@
 // An order's open deposits, as its returned parts cancel them.
 
-import ./amounts { Count, Price }
+import ./amounts { Count, Price, Quantity }
 import ./catalog { PartNumber }
-import ./deposits { Deposit, units_held, value_in_cents }
+import ./deposits { Deposit, unit_count, units_held, value_in_cents }
 
-// The entries for one part and amount may add up to more than an Int holds.
-type Units = i128 where it >= 0
+// The deposits on a part that have this amount, or any amount if it's none.
+pub data Wanted { part: PartNumber, amount: Price? = none }
 
-// Deposits with the same part and amount are counted together, so that a return needn't search.
-type Tally = Map<(PartNumber, Price), Units>
-
-pub type Ledger { deposits: List<Deposit>, open: Tally }
-  claim every part: PartNumber {
-    every amount: Price {
-      units_in(@open, part, amount) <= units_held(@deposits, part, amount)
-    }
-  }
-
-spec fn units_in(tally: Tally, part: PartNumber, amount: Price) -> Int {
-  if tally.get((part, amount)) is some(units) { units } else { 0 }
+pub spec fn Wanted.includes(self, deposit: Deposit) -> Bool {
+  @part == deposit.part and (@amount is none or @amount == deposit.amount)
 }
 
-spec fn cents_in(tally: Tally) -> Int {
-  tally.entry_list().sum(entry => entry.key.1.units * entry.value)
+// How many of a deposit's units are still open.
+type Entry { deposit: Deposit, open: Count }
+
+// The positions of the entries, earliest first, so that a return needn't search. An entry is in two
+// queues, and each drops it only on finding that it's used up.
+type Queues = Map<Wanted, Deque<Size>>
+
+pub type Ledger { entries: List<Entry>, queues: Queues }
+  claim are_queues_for(@queues, @entries)
+
+// Each queue has all of the open entries that it should, and none of another part or amount.
+spec fn are_queues_for(queues: Queues, entries: [Entry]) -> Bool {
+  (every wanted, queue in queues {
+    every at in queue.items() { at < entries.size and wanted.includes(entries[at].deposit) }
+  })
+    and every wanted: Wanted {
+      every at, entry in entries {
+        if entry.open > 0 and wanted.includes(entry.deposit) {
+          queues.has(wanted) and queues[wanted].items().has(at)
+        }
+      }
+    }
+}
+
+spec fn units_in(entries: [Entry], part: PartNumber, amount: Price) -> Int {
+  claim result >= 0
+
+  entries.sum(entry => if entry.deposit.is_for(part, amount) { entry.open } else { 0 })
 }
 
 pub spec fn Ledger.open_units(self, part: PartNumber, amount: Price) -> Int {
-  units_in(@open, part, amount)
+  units_in(@entries, part, amount)
 }
 
-pub spec fn Ledger.open_cents(self) -> Int { cents_in(@open) }
+pub spec fn Ledger.open_cents(self) -> Int {
+  @entries.sum(entry => entry.deposit.amount.units * entry.open)
+}
+
+pub spec fn Ledger.has_none(self, wanted: Wanted) -> Bool {
+  every amount: Price {
+    if wanted.amount is none or wanted.amount == amount { @open_units(wanted.part, amount) == 0 }
+  }
+}
+
+// This ledger is the earlier one, less just these deposits.
+pub spec fn Ledger.has_lost(self, canceled: [Deposit], before: Ledger) -> Bool {
+  value_in_cents(canceled) + @open_cents() == before.open_cents() and every part: PartNumber {
+    every amount: Price {
+      units_held(canceled, part, amount) + @open_units(part, amount)
+        == before.open_units(part, amount)
+    }
+  }
+}
 
 pub fn Ledger.new(deposits: [Deposit]) -> Ledger {
   claim result.open_cents() == value_in_cents(deposits)
@@ -39,26 +73,56 @@ pub fn Ledger.new(deposits: [Deposit]) -> Ledger {
     }
   }
 
-  var open = Tally()
-  for at, deposit in deposits {
-    invariant cents_in(open) == value_in_cents(deposits[..at])
-    invariant every part: PartNumber {
-      every amount: Price {
-        units_in(open, part, amount) == units_held(deposits[..at], part, amount)
-      }
-    }
+  entries = deposits.map(deposit => Entry { deposit, open: deposit.quantity })
 
-    open.get_or_insert((deposit.part, deposit.amount), 0) += deposit.quantity
+  var queues = Queues()
+  for at, deposit in deposits {
+    invariant are_queues_for(queues, entries[..at])
+
+    queues.get_or_insert(Wanted { part: deposit.part }, Deque()).push_back(at)
+    queues.get_or_insert(Wanted { part: deposit.part, amount: deposit.amount }, Deque())
+      .push_back(at)
   }
 
-  Ledger { deposits, open }
+  Ledger { entries, queues }
 }
 
-// Cancels as many of these deposits as are open, and returns how many that was.
-pub fn Ledger.cancel(edit self, wanted: Deposit) -> Count { withdraw(edit @open, wanted) }
+// Cancels up to this many units of the wanted deposits, earliest first, and returns those.
+pub fn Ledger.cancel(edit self, wanted: Wanted, units: Count) -> List<Deposit> {
+  claim @has_lost(result, old self)
+  claim every deposit in result { wanted.includes(deposit) }
+  claim unit_count(result) <= units and (unit_count(result) == units or @has_none(wanted))
 
-// The deposits that are still open, in their first order. The earliest are canceled first, so it's
-// the latest that are left.
+  var canceled = List<Deposit>(), left = units
+  while left > 0 {
+    invariant @has_lost(canceled, old self) and unit_count(canceled) + left == units
+
+    deposit = @cancel_earliest(wanted, left) else break
+    left -= deposit.quantity
+    canceled.push(deposit)
+  }
+
+  canceled
+}
+
+// Cancels up to this many units of one entry.
+fn Ledger.cancel_earliest(edit self, wanted: Wanted, units: Quantity) -> Deposit? {
+  claim if result is some(deposit) {
+    @has_lost([deposit], old self) and wanted.includes(deposit) and deposit.quantity <= units
+  } else {
+    @entries == old @entries and @has_none(wanted)
+  }
+
+  edit queue = try @queues.get(wanted)
+  while queue.first() is some(at) and @entries[at].open == 0 { queue.pop_front() }
+
+  edit entry = @entries[try queue.first()]
+  quantity = min(entry.open, units)
+  entry.open -= quantity
+  Deposit { ..entry.deposit, quantity }
+}
+
+// The deposits that are still open, in their first order.
 pub fn Ledger.remaining(self) -> List<Deposit> {
   claim value_in_cents(result) == @open_cents()
   claim every part: PartNumber {
@@ -67,38 +131,18 @@ pub fn Ledger.remaining(self) -> List<Deposit> {
     }
   }
 
-  var unlisted = copy @open, latest_first = List<Deposit>()
-  for at, deposit in reverse @deposits {
-    invariant value_in_cents(latest_first) + cents_in(unlisted) == cents_in(@open)
+  var remaining = List<Deposit>()
+  for at, entry in @entries {
     invariant every part: PartNumber {
       every amount: Price {
-        units_held(latest_first, part, amount) + units_in(unlisted, part, amount)
-            == units_in(@open, part, amount)
-          and units_in(unlisted, part, amount) <= units_held(@deposits[..at], part, amount)
+        units_held(remaining, part, amount) == units_in(@entries[..at], part, amount)
       }
     }
 
-    quantity = withdraw(edit unlisted, deposit)
-    if quantity > 0 { latest_first.push(Deposit { ..deposit, quantity }) }
-  }
-
-  prove every key, units in unlisted { units == units_in(unlisted, key.0, key.1) and units == 0 }
-  latest_first.reversed()
-}
-
-fn withdraw(edit tally: Tally, wanted: Deposit) -> Count {
-  claim result == min(wanted.quantity, units_in(old tally, wanted.part, wanted.amount))
-  claim cents_in(tally) + wanted.amount.units * result == cents_in(old tally)
-  claim every part: PartNumber {
-    every amount: Price {
-      units_in(tally, part, amount)
-          + (if part == wanted.part and amount == wanted.amount { result } else { 0 })
-        == units_in(old tally, part, amount)
+    if entry.open > 0 {
+      remaining.push(Deposit { ..entry.deposit, quantity: entry.open })
     }
   }
 
-  edit units = tally.get((wanted.part, wanted.amount)) else return 0
-  granted = Int(min(units, wanted.quantity))
-  units -= granted
-  granted
+  remaining
 }

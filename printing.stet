@@ -4,7 +4,7 @@ pub module
 
 import printf
 import unicode
-import ./amounts { Money }
+import ./amounts { Money, Price, Quantity }
 import ./catalog { Item, Substitution }
 import ./counter { Line, Ticket, Totals }
 import ./deposits { Credit, Deposit }
@@ -66,7 +66,7 @@ fn charges_table(ticket: Ticket) -> Text {
   for refund in ticket.returns {
     for line in refund.lines {
       rows.push(returned_row(line))
-      if line.deposits_refunded > 0 { rows.push(returned_deposit_row(line)) }
+      rows += returned_deposit_rows(line)
     }
   }
 
@@ -121,9 +121,18 @@ fn returned_row(line: ReturnedLine) -> Row {
   row
 }
 
-fn returned_deposit_row(line: ReturnedLine) -> Row {
-  deposit = Deposit { part: line.part, quantity: line.deposits_refunded, amount: line.core_charge }
-  deposit_row(deposit, "Deposit refunded", sign: -1)
+// There's a row for each amount that was refunded, starting with the line's own core charge.
+fn returned_deposit_rows(line: ReturnedLine) -> List<Row> {
+  var units: Map<Price, Int> = Map.of_pairs([(line.core_charge, line.deposits_refunded)])
+  for other in line.other_deposits {
+    units[line.core_charge] -= other.quantity
+    units.get_or_insert(other.amount, 0) += other.quantity
+  }
+
+  units.filter_map((amount, count) => {
+    deposit = Deposit { part: line.part, quantity: try Quantity.of(count), amount }
+    deposit_row(deposit, "Deposit refunded", sign: -1)
+  })
 }
 
 fn credit_row(credit: Credit) -> Row {

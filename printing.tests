@@ -104,6 +104,21 @@ test "a ticket shows the parts that came back, their deposits and the four total
     """
 }
 
+test "a returned line has one row for each amount of deposit that it refunds" {
+  receipt = sample_dealer().quote(Order { items: [item("PUMP", 6)] }).receipt
+  paid: List<Price> = [35, 45, 40, 35, 40, 35, 30]
+  text = printed(Order {
+    open_deposits: paid.map(amount => Deposit { part: "PUMP", amount }),
+    returns: [Return { receipt, items: [ReturnItem { part: "PUMP", quantity: 6 }] }],
+  })
+
+  expect text.lines().filter(line => line.contains("Deposit refunded")) == [
+    "  2  PUMP  Deposit refunded            -40.00   -80.00",
+    "  3  PUMP  Deposit refunded            -35.00  -105.00",
+    "  1  PUMP  Deposit refunded            -45.00   -45.00",
+  ]
+}
+
 // The part is free, and has a core charge but no open deposit.
 fn printed_return(part: Text) -> Text {
   line = ReceiptLine { part, quantity: 1, price: 0, core_charge: 5, final_sale: false }

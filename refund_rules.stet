@@ -59,7 +59,15 @@ spec fn ReturnedLine.is_for(self, item: ReturnItem, sold: ReceiptLine) -> Bool {
     and @core_charge == sold.core_charge
     and @deposits_refunded + @no_open_deposit
       == (if sold.core_charge > 0 { item.quantity } else { 0 })
-    and @deposit_amount.units == sold.core_charge.units * @deposits_refunded
+    and @equal_deposits() >= 0
+    and (every other in @other_deposits { other.part == @part and other.amount != @core_charge })
+    and @deposit_amount.units
+      == sold.core_charge.units * @equal_deposits() + value_in_cents(@other_deposits)
+}
+
+// How many of the deposits that were refunded are for the line's own core charge.
+spec fn ReturnedLine.equal_deposits(self) -> Int {
+  @deposits_refunded - unit_count(@other_deposits)
 }
 
 spec fn are_lines_for(lines: [ReturnedLine], items: [ReturnItem], receipt: Receipt) -> Bool {
@@ -109,11 +117,12 @@ pub spec fn are_refunds_for(refunds: [Refund], requests: [Return], fee: FeeRate)
 }
 
 spec fn deposits_in(lines: [ReturnedLine], part: PartNumber, amount: Price) -> Int {
-  lines.sum(line => if line.part == part and line.core_charge == amount {
-    line.deposits_refunded
-  } else {
-    0
-  })
+  lines.sum(line => line.deposits_for(part, amount))
+}
+
+spec fn ReturnedLine.deposits_for(self, part: PartNumber, amount: Price) -> Int {
+  (if @part == part and @core_charge == amount { @equal_deposits() } else { 0 })
+    + units_held(@other_deposits, part, amount)
 }
 
 // How many deposits with this part and amount were refunded for returned parts.
@@ -121,10 +130,12 @@ pub spec fn deposits_refunded(refunds: [Refund], part: PartNumber, amount: Price
   refunds.sum(given => deposits_in(given.lines, part, amount))
 }
 
-// A part is said to have no open deposit only if none is left for it.
+// A part is said to have no open deposit only if none is left on it, and takes one of another
+// amount only if none of its own is left.
 spec fn misses_no_deposit(lines: [ReturnedLine], ledger: Ledger) -> Bool {
   every line in lines {
-    line.no_open_deposit == 0 or ledger.open_units(line.part, line.core_charge) == 0
+    (line.no_open_deposit == 0 or ledger.has_none(Wanted { part: line.part }))
+      and (line.other_deposits.is_empty() or ledger.open_units(line.part, line.core_charge) == 0)
   }
 }
 
@@ -135,13 +146,14 @@ spec fn were_canceled(lines: [ReturnedLine], before: Ledger, after: Ledger) -> B
     and every part: PartNumber {
       every amount: Price {
         deposits_in(lines, part, amount) + after.open_units(part, amount)
-          == before.open_units(part, amount)
+            == before.open_units(part, amount)
+          and after.open_units(part, amount) <= before.open_units(part, amount)
       }
     }
 }
 
 // Each deposit is refunded once, at its own amount, or stays open, and then no unit of its part is
-// said to have no open deposit.
+// said to have no open deposit, and no unit with that core charge took another amount.
 pub spec fn accounts_for_deposits(refunds: [Refund], left: [Deposit], before: [Deposit]) -> Bool {
   opaque
   (every part: PartNumber {
@@ -152,7 +164,8 @@ pub spec fn accounts_for_deposits(refunds: [Refund], left: [Deposit], before: [D
   })
     and every given in refunds {
       every line in given.lines {
-        line.no_open_deposit == 0 or every open in left { open.part != line.part }
+        (line.no_open_deposit == 0 or every open in left { open.part != line.part })
+          and (line.other_deposits.is_empty() or units_held(left, line.part, line.core_charge) == 0)
       }
     }
 }

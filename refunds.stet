@@ -4,10 +4,11 @@ pub module
 
 part refund_rules
 
+import json { Json }
 import ./amounts { Count, Price, Quantity, TooLarge, share_in_cents }
 import ./catalog { PartNumber }
-import ./deposits { Deposit, units_held, value_in_cents }
-import ./ledger { Ledger }
+import ./deposits { Deposit, unit_count, units_held, value_in_cents }
+import ./ledger { Ledger, Wanted }
 import ./receipts { FeeRate, Receipt, ReceiptLine, cents_on, units_on }
 
 pub data ReturnItem { part: PartNumber, quantity: Quantity = 1, defective: Bool = false }
@@ -23,8 +24,11 @@ pub data ReturnedLine {
   // Each unit with a core charge is counted in one of these two.
   deposits_refunded: Count,
   no_open_deposit: Count,
-  deposit_amount: Price,  // This is for all of the deposits that were refunded.
+  deposit_amount: Price,               // This is for all of the deposits that were refunded.
+  other_deposits: List<Deposit> = [],  // Those of them whose amount isn't the core charge.
 }
+
+pub ReturnedLine is Json { omits_defaults = true }
 
 pub data Refund {
   lines: List<ReturnedLine>,  // There's one for each of the return's items.
@@ -93,7 +97,9 @@ pub fn take_back(requests: [Return], open_deposits: [Deposit], fee: FeeRate) -> 
     refunds.push(refund(request, at + 1, fee, edit ledger))
   }
 
-  Outcome { refunds, open_deposits: ledger.remaining() }
+  remaining = ledger.remaining()
+  proof deposits.each_deposit_is_held(remaining)
+  Outcome { refunds, open_deposits: remaining }
 }
 
 pub fn without_fees(refunds: [Refund]) -> List<Refund> {
@@ -244,8 +250,21 @@ fn positions_by_part(lines: [ReceiptLine], number: Int) -> Map<PartNumber, Size>
 }
 
 fn returned_line(item: ReturnItem, sold: ReceiptLine, edit ledger: Ledger) -> ReturnedLine {
-  deposit = Deposit { part: item.part, quantity: item.quantity, amount: sold.core_charge }
-  refunded = if deposit.amount > 0 { ledger.cancel(deposit) } else { 0 }
+  claim if fails {
+    max(sold.price.units * item.quantity, (old ledger).open_cents()) > Int.max_value()
+  }
+
+  claim if succeeds and item.part == sold.part { result.is_for(item, sold) }
+  claim if succeeds { were_canceled([result], old ledger, ledger) }
+
+  charged = if sold.core_charge > 0 { item.quantity } else { 0 }
+  equal = ledger.cancel(Wanted { part: item.part, amount: sold.core_charge }, charged)
+  unmatched = charged - equal.sum(deposit => deposit.quantity)
+  others = ledger.cancel(Wanted { part: item.part }, unmatched)
+  missing = unmatched - others.sum(deposit => deposit.quantity)
+  proof deposits.equal_deposits_add_up(equal, item.part, sold.core_charge)
+  proof deposits.each_deposit_is_held(others)
+
   ReturnedLine {
     part: item.part,
     quantity: item.quantity,
@@ -253,9 +272,10 @@ fn returned_line(item: ReturnItem, sold: ReceiptLine, edit ledger: Ledger) -> Re
     price: sold.price,
     amount: amounts.multiply(sold.price, item.quantity),
     core_charge: sold.core_charge,
-    deposits_refunded: refunded,
-    no_open_deposit: if deposit.amount > 0 { item.quantity - refunded } else { 0 },
-    deposit_amount: amounts.multiply(deposit.amount, refunded),
+    deposits_refunded: charged - missing,
+    no_open_deposit: missing,
+    deposit_amount: deposits.total_value(equal + others),
+    other_deposits: others,
   }
 }
 

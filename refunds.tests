@@ -26,14 +26,15 @@ test "a return refunds the price, its share of the tax and the deposits that are
         price: 100,
         amount: 200,
         core_charge: 40,
-        deposits_refunded: 1,
-        no_open_deposit: 1,
-        deposit_amount: 40,
+        deposits_refunded: 2,
+        no_open_deposit: 0,
+        deposit_amount: 75,
+        other_deposits: [open[0]],
       },
     ],
     returned_parts: 200,
     returned_tax: 16,
-    returned_deposits: 40,
+    returned_deposits: 75,
     restocking_fee: 20,
     receipt: Receipt {
       lines: [sold("PUMP", 1, 100, core_charge: 40), sold("SEAL", 2, 50)],
@@ -71,6 +72,13 @@ test "two returns can't refund the same deposit, and the first gets it" {
   outcome = take_back([request, request], [Deposit { part: "PUMP", amount: 40 }], 0)
   expect outcome.refunds.map(given => given.returned_deposits) == [40, 0]
   expect outcome.open_deposits.is_empty()
+}
+
+test "an earlier return may take the deposit that's equal to a later one's" {
+  dearer = Receipt { lines: [sold("PUMP", 1, 100, core_charge: 50)], tax: 0 }
+  requests = [dearer, pumps_and_seals()].map(receipt => Return { receipt, items: [back("PUMP")] })
+  open = [Deposit { part: "PUMP", amount: 40 }, Deposit { part: "PUMP", amount: 35 }]
+  expect take_back(requests, open, 0).refunds.map(given => given.returned_deposits) == [40, 35]
 }
 
 test "a part with no core charge cancels no deposit, and isn't said to lack one" {
@@ -168,9 +176,8 @@ fn Model.take_back(edit self, items: [ReturnItem]) -> [Int; 4]? {
       if not item.defective { restocked += unit.price.units }
 
       paid = Deposit { part: unit.part, amount: unit.core_charge }
-      if paid.amount > 0 and @deposits.find(paid) is some(at) {
-        deposits += @deposits.remove(at).amount.units
-      }
+      found = @deposits.find(paid) else @deposits.find_where(open => open.part == unit.part)
+      if paid.amount > 0 and found is some(at) { deposits += @deposits.remove(at).amount.units }
     }
   }
 

@@ -49,3 +49,10 @@ cat > order.json <<END
 "open_deposits": [$(repeat 100000 '{"part": "P0", "amount": 5}')]}
 END
 expect_refund 2000000.00
+
+# No deposit is for the receipts' 5.00, and no two are alike. They come to 5,000,000,000.00.
+cat > order.json <<END
+{"returns": [$(repeat 100000 "$request")],
+"open_deposits": [$(repeat 100000 '{"part": "P0", "amount": #.50}')]}
+END
+expect_refund 5001500000.00

@@ -635,3 +635,25 @@ test "returned parts take the deposit that's equal to theirs, and then the earli
     expect four.returns[0].lines[0].no_open_deposit == 1 and four.cores.open_deposits == [open[0]]
   })
 }
+
+test "a returned line's JSON lists other deposits only if it refunded some" with scenarios {
+  with_examples(() => {
+    var next = example_return([back("ALT-300")])
+    expect run_command("--json dealer.json", input: json.encode(next)).stdout
+      .contains(`"deposits_refunded":1,"no_open_deposit":0,"deposit_amount":45.00}`)
+
+    next.open_deposits[0].amount = 40
+    expect run_command("--json dealer.json", input: json.encode(next)).stdout
+      .contains(`40.00,"other_deposits":[{"part":"ALT-300","quantity":1,"amount":40.00}]}`)
+  })
+}
+
+test "a returned part takes no deposit on a number that it replaced" with scenarios {
+  with_examples(() => {
+    renumber_alternator(`"ALT-300": [{"part": "ALT-400"}]`)
+    ticket =
+      ticket_for(Order { ..example_return([back("ALT-400")]), open_deposits: [alternator_deposit] })
+    expect ticket.totals.returned_deposits == 0
+      and ticket.cores.open_deposits == [alternator_deposit]
+  })
+}
