@@ -124,8 +124,15 @@ test "a special is lifted to the floor, which is its category's if there is one"
   expect on_special(0, category: "oil") == (100, :margin_floor)
 }
 
-test "where the floor sets the retail price, a special has no effect" {
-  expect on_special(150, category: "glass") == (200, :retail)
+test "where the floor sets the retail price, a walk-in customer is told that it stopped a special" {
+  expect on_special(each(150, 199.99), category: "glass") == (200, :margin_floor)
+  expect on_special(200, category: "glass") == (200, :retail)
+}
+
+test "where the floor sets the retail price, a special has no effect on an account" {
+  expect on_special(150, :cost_plus(99), "glass") == (200, :margin_floor)
+  expect on_special(150, :cost_plus(100), "glass") == (200, :agreement)
+  expect on_special(150, :cost_plus(101), "glass") == (200, :retail_cap)
 }
 
 test "a trade discount never comes off a special" {

@@ -657,3 +657,19 @@ test "a returned part takes no deposit on a number that it replaced" with scenar
       and ticket.cores.open_deposits == [alternator_deposit]
   })
 }
+
+test "a special below the floor is remarked, even where retail is the floor" with scenarios {
+  with_examples(() => {
+    (specials, basis, remark) = each(
+      (`{"BAT-48": 129.99}`, Basis.margin_floor, "  minimum price"),
+      (`{"BAT-48": 160.00}`, Basis.retail, ""),
+      (`{}`, Basis.retail, ""),
+    )
+
+    advertise(specials, dealer.replace(`"batteries": 25`, `"batteries": 35`))
+    next = Order { items: [item("BAT-48")] }
+    ticket = ticket_for(next)
+    expect ticket.prices() == [(160, basis)] and ticket.totals.due == 191.20
+    expect outcome_of(next).stdout.contains(" 160.00  160.00  160.00{remark}\n")
+  })
+}
