@@ -230,6 +230,18 @@ pub proof fn trade_never_pays_more(dealer: Dealer, order: Order) {
   }
 }
 
+// A walk-in customer who pays more than was advertised is always told why.
+pub proof fn no_special_is_missed_in_silence(dealer: Dealer, order: Order) {
+  require order.account is none
+  claim if dealer.quote(order) returns ticket {
+    every line in ticket.lines {
+      if dealer.specials.get(line.part) is some(advertised) and line.price.charged > advertised {
+        line.price.basis == :margin_floor
+      }
+    }
+  }
+}
+
 // The dealers differ in nothing but their specials.
 pub spec fn Dealer.has_terms_of(self, other: Dealer) -> Bool {
   identical(@catalog, other.catalog)
