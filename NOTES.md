@@ -1,14 +1,13 @@
 # Notes
 
 ## Open questions about the spec
-- May a special go below a part's margin floor? The ticket for specials says that a walk-in customer pays the special, but doesn't lift rule 4. So for now such a special is raised to the floor, and the customer pays more than was advertised: the example dealer charges 141.18 for a special of 130.00 on ALT-300.
-- May a trade account pay more than a special? That ticket leaves accounts to their agreements, but doesn't lift rule 3. So for now an account pays what a walk-in customer would, if that's less than its own price: with a special of 749.00 on OIL-55, hillside pays 749.00 and not 780.00.
+None.
 
 ## Rules that must always hold
 1. If I ask for an old number, I get only current parts, in the quantities that the replacements multiply out to.
 2. A catalog whose replacements go round in a loop is refused.
-3. As a trade customer, I never pay more than a retail customer would, for a part or for the whole ticket.
-4. No part is sold below its margin floor, and so never below its cost.
+3. As a trade customer, I never pay more than a retail customer would, for a part or for the whole ticket, even on a special.
+4. No part is sold below its margin floor, and so never below its cost, even on a special.
 5. My core charge is the catalog's, with no markup or discount.
 6. Each core that I hand in cancels at most one deposit, and no deposit is refunded twice, as long as each order brings the open deposits of my latest ticket.
 7. My ticket adds up to the cent.
@@ -27,6 +26,7 @@
 20. No ticket sells a part for 0.00.
 21. A core still fits its deposit after I replace a current part one for one, and update my kits.
 22. A returned part is said to have no open deposit only if none that I brought is left on that part.
+23. As a walk-in customer, if I pay more than a special, my ticket says "minimum price".
 
 ## Other rules
 - Part numbers, categories and account names match exactly, including their case.
@@ -38,7 +38,7 @@
 - A ticket has one line for each current part, in order of part number, however many ways it was asked for.
 - A markup or a discount is rounded to the nearest cent for each unit, and tax once for the ticket. Half a cent goes up. A floor is always rounded up.
 - A margin floor above the band's price lifts the retail price too, so that it can't put a trade price above retail.
-- A special is remarked only if it lowers what that customer pays. So an account whose own price equals it keeps its own `basis`, and a special has no effect on a part whose retail price is its floor.
+- A special is remarked for an account only if it lowers what that account pays. So one whose own price equals the special, or is already the floor, keeps its own `basis`.
 - A part at the bottom of one band can retail for less than one at the top of the band below.
 - Freight is passed on as it's given, with no markup or discount.
 - Core charges aren't taxed, so a refund is exactly the deposit that was paid.

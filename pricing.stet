@@ -193,7 +193,8 @@ pub spec fn Policy.charged_cents(self, part: Part, agreement: Agreement?, specia
   max(min(advertised.units, regular), @floor_cents(part))
 }
 
-// A special, or the floor that stopped it, is named just when the price is below the regular one.
+// A special, or the floor that stopped it, is named just when the price is below the regular one,
+// or when a walk-in customer's special is below the floor.
 pub spec fn Policy.has_true_basis(
   self,
   price: UnitPrice,
@@ -201,7 +202,9 @@ pub spec fn Policy.has_true_basis(
   agreement: Agreement?,
   special: Price?,
 ) -> Bool {
-  if special is some(advertised) and price.charged.units < @regular_cents(part, agreement) {
+  if special is some(advertised)
+      and (price.charged.units < @regular_cents(part, agreement)
+        or (agreement is none and advertised.units < @floor_cents(part))) {
     match price.basis {
       :special => price.charged == advertised
       :margin_floor => price.charged.units == @floor_cents(part) and advertised < price.charged
@@ -244,5 +247,8 @@ pub fn Policy.unit_price(
     UnitPrice { ..regular, charged: advertised, basis: :special }
   }
 
-  if reduced.charged < regular.charged { reduced } else { regular }
+  // A walk-in customer is told that the floor stopped a special, even if that leaves them at
+  // retail.
+  is_owed_reason = agreement is none and advertised < floor
+  if reduced.charged < regular.charged or is_owed_reason { reduced } else { regular }
 }
