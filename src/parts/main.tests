@@ -673,3 +673,23 @@ test "a special below the floor is remarked, even where retail is the floor" wit
     expect outcome_of(next).stdout.contains(" 160.00  160.00  160.00{remark}\n")
   })
 }
+
+test "bad text in a dealer or an order is refused with its place" with scenarios {
+  with_examples(() => {
+    old_degree: List<u8> = [0xb0]
+    write_file("order.json", `{"items":[{"part":"A?"}]}`.bytes.replace("?", old_degree))
+    expect run_command("dealer.json order.json")
+      == refused("order: must be JSON in UTF-8, but has an encoding error at byte 20")
+
+    write_file("dealer.json", dealer.replace("Flange bolt", concat(["Flange bolt 90", old_degree])))
+    expect run_command("dealer.json order.json")
+      == refused("dealer: must be JSON in UTF-8, but has an encoding error at line 5, column 46")
+  })
+}
+
+test "an order with half of a surrogate pair is refused with its field" with scenarios {
+  with_examples(() => {
+    expect run_command("dealer.json", input: `{"items":[{"part":"BLT-8"},{"part":"A\ud800"}]}`)
+      == refused(`order: "items[1].part": has half of a surrogate pair`)
+  })
+}
