@@ -251,3 +251,59 @@ test "a returned item needs only its part, but a receipt needs every field" {
     ..,
   }
 }
+
+// This has each of an order's fields that can hold text.
+const full_order = """
+  \{"account": "a", "items": [\{"part": "b"}, \{"part": "c"}], "cores": [\{"part": "d"}],
+  "open_deposits": [\{"part": "e", "amount": 1}], "returns": [\{"items": [\{"part": "f"}],
+  "receipt": \{"tax": 0, "lines": [
+  \{"part": "g", "quantity": 1, "price": 1, "core_charge": 0, "final_sale": true}]}}]}
+  """
+
+fn order_refusal_of(source: [u8]) -> Text {
+  _ = read_order(source) catch e { return "{e}" }
+  "nothing"
+}
+
+// A stray continuation, Latin-1, a character that's cut short, an overlong one and a surrogate.
+const bad_bytes: List<List<u8>> = [[0xb0], [0xe9], [0xe2, 0x82], [0xc0, 0xaf], [0xed, 0xa0, 0x80]]
+
+// A control character is a syntax error wherever it is, so it shows how a place should be counted.
+fn expect_bytes_placed(source: [u8], refuse: fn([u8]) -> Text) {
+  for at in 0..=source.size {
+    if source[..at].utf8() is none { continue }
+    place = refuse(concat([source[..at], "\u{1}", source[at..]]))
+        .strip_prefix("must be JSON, but has a syntax error at ")
+      else panic("no syntax error")
+
+    for bad in bad_bytes {
+      expect refuse(concat([source[..at], bad, source[at..], bad]))
+        == "must be JSON in UTF-8, but has an encoding error at {place}"
+    }
+  }
+}
+
+test "the first bad byte is placed as a syntax error would be, wherever it is" {
+  (mark, line_end) = (each("", "\u{feff}"), each("\n", "\r\n", ""))
+  dealer = example.replace("Flange", "Ö€𝄞").replace("\n", line_end)
+  expect_bytes_placed(concat([mark, dealer]), refusal_of)
+
+  order = full_order.replace(`"e"`, `"Ö€𝄞"`).replace("\n", line_end)
+  expect_bytes_placed(concat([mark, order]), order_refusal_of)
+}
+
+test "half of a surrogate pair in any of an order's fields is named as another mistake would be" {
+  value = each("a", "b", "c", "d", "e", "f", "g")
+  half = each(`\ud800`, `\uDC00x`, `\ud83d\ude00\ud83d`)
+  other = order_refusal_of(full_order.replace("\"{value}\"", "5"))
+  expect order_refusal_of(full_order.replace("\"{value}\"", "\"{value}{half}\""))
+    == other.replace("must be a string", "has half of a surrogate pair")
+}
+
+test "half of a surrogate pair in a field's own name is placed too, at any depth" {
+  expect order_refusal_of(`{"items": [{"pa\ud800rt": "A"}]}`)
+    == "\"items[0].pa\u{fffd}rt\": has half of a surrogate pair"
+  expect order_refusal_of(`{"items": [], "co\ud800res": []}`)
+    == "\"co\u{fffd}res\": has half of a surrogate pair"
+  expect refusal(`"tax"`, `"t\ud800ax"`) == "\"t\u{fffd}ax\": has half of a surrogate pair"
+}
