@@ -33,7 +33,7 @@ None.
 - One unknown part or account refuses the whole order. One loop, dead end, or number that's both current and replaced refuses the whole catalog.
 - Of several mistakes in a dealer, one is named: a problem in the catalog first, then a floor's category, then an account's, then a final-sale one, then a special's number. Among accounts, categories or specials it's the first by name, sorted by bytes as part numbers are.
 - A refusal gives an entry's whole name, with its JSON escapes undone. The command prints a control character in it as `\x0a` or the like.
-- A file that isn't valid JSON is refused as a whole, and no entry is named. A syntax error has its line and column, or its byte in a file of one line. A file that isn't UTF-8 has neither.
+- A file that isn't valid JSON is refused as a whole, and no entry is named. A syntax error, or the first byte that isn't UTF-8, has its line and column, counted in characters from 1. On the first line it has its byte instead, counted from 0 after any byte-order mark.
 - An order that would sell a part that costs 0, and is too large as well, may be refused for either.
 - A ticket has one line for each current part, in order of part number, however many ways it was asked for.
 - A markup or a discount is rounded to the nearest cent for each unit, and tax once for the ticket. Half a cent goes up. A floor is always rounded up.

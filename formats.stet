@@ -37,7 +37,7 @@ pub BadEntry is Shown {
 pub fn read_dealer(source: [u8]) -> Dealer
     fails BadEntry | json.Error | catalog.Problem | UnknownCategory | UnknownSpecial {
   file = json.decode_strict<DealerFile>(source) catch e {
-    place = places.with_names(e, source) else fail e
+    place = places.with_names(e, source) else fail places.with_bad_byte(e, source)
     fail BadEntry { place, reason: "{e.reason}" }
   }
 
@@ -56,6 +56,11 @@ pub fn read_dealer(source: [u8]) -> Dealer
   )
 }
 
-pub fn read_order(source: [u8]) -> Order fails json.Error { json.decode_strict<Order>(source) }
+pub fn read_order(source: [u8]) -> Order fails json.Error {
+  json.decode_strict<Order>(source) catch e {
+    place = places.with_names(e, source) else fail places.with_bad_byte(e, source)
+    fail e.with_logged_path("{place}")
+  }
+}
 
 pub fn ticket_json(ticket: Ticket) -> Text { json.encode(ticket) }

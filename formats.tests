@@ -268,11 +268,16 @@ fn order_refusal_of(source: [u8]) -> Text {
 // A stray continuation, Latin-1, a character that's cut short, an overlong one and a surrogate.
 const bad_bytes: List<List<u8>> = [[0xb0], [0xe9], [0xe2, 0x82], [0xc0, 0xaf], [0xed, 0xa0, 0x80]]
 
+const word_chars = ascii_set_where(c => c is 'a'..='z' | '0'..='9' | '.')
+
 // A control character is a syntax error wherever it is, so it shows how a place should be counted.
 fn expect_bytes_placed(source: [u8], refuse: fn([u8]) -> Text) {
   for at in 0..=source.size {
     if source[..at].utf8() is none { continue }
-    place = refuse(concat([source[..at], "\u{1}", source[at..]]))
+
+    // A syntax error in a number or a word is placed at its start, so that's blanked first.
+    kept = source[..at].trim_end_chars(word_chars)
+    place = refuse(concat([kept, " ".repeat(at - kept.size), "\u{1}", source[at..]]))
         .strip_prefix("must be JSON, but has a syntax error at ")
       else panic("no syntax error")
 

@@ -3,15 +3,37 @@
 // escapes, and its dots can't be told from those in a name.
 
 import json
+import scan
+
+// The error for a file that isn't UTF-8 has no place, so this adds the first bad byte's, counted as
+// for a syntax error. Any other error stays as it is.
+pub fn with_bad_byte(error: json.Error, source: [u8]) -> json.Error {
+  if error.cause != :not_json { return error }
+  offset = source.find_invalid_utf8() else return error
+
+  valid = source[..offset].utf8() else panic("the bytes before the first bad one are valid")
+  before = valid.trim_prefix("\u{feff}")
+  position = scan.position(before, before.size)
+  place: LogLine = if position.line == 1 {
+    "byte {before.size}"
+  } else {
+    "line {position.line}, column {position.column}"
+  }
+
+  json.Error { ..error, reason: "{error.reason}, but has an encoding error at {place}", offset }
+}
 
 // The error's place and any line number, with the names put in. This is none if it hides no name.
 pub fn with_names(error: json.Error, source: [u8]) -> Text? {
+  // Half of a surrogate pair is the only invalid thing that starts at a backslash. Its whole path
+  // is hidden, or is empty if it's in one of the outermost names.
+  is_half_pair = error.cause == :invalid and error.offset is some(at) and source.get(at) == '\\'
   logged = error.logged_path()
-  if not logged.has('*') { return none }
+  if not is_half_pair and not logged.has('*') { return none }
 
-  // A syntax error has no path, and is reported before any other, so this is valid JSON.
+  // A syntax error has no path, so this is valid JSON as far as the value or name that's refused.
   steps = steps_to(source, error.offset else panic("a value that's refused has an offset"))
-  if logged == "*" { return steps.join(".") }
+  if is_half_pair { return steps.join(".") }
 
   (path, line) = logged.cut(',')
   var named = List<Text>()

@@ -92,6 +92,12 @@ expect_refusal 's/"part": "P0"/"part": "OLD1"/' 'form a loop'
 expect_refusal 's/"P199999":/"P123456":/' '"parts.P123456": appears twice'
 expect_refusal 's/{"part": "OLD200000"}//' '"replacements.OLD199999": needs at least one part'
 
+# The last part's description has a degree sign in an old encoding.
+sed '/"P199999":/s/Part/Part?/' dealer.json | LC_ALL=C tr '?' '\260' > refused.json
+code=0
+"$PROGRAM" refused.json order.json > ticket 2> err || code=$?
+[ "$code" = 1 ] && grep -q 'UTF-8.* line 200001, column 34$' err || { head -c 200 err; exit 1; }
+
 # Each part gets a category of its own.
 expect_refusal 's/"P\([0-9]*\)": {/&"category": "C\1", /
   s/"bands":/"category_floors": {"C199999": 5, "C200000": 5}, &/' 'floor for category C200000,'
