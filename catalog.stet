@@ -146,21 +146,26 @@ pub fn Catalog.numbers_from(self, start: PartNumber) -> Set<PartNumber> {
   })
 }
 
-// The latest number for each of these, and for those on their way, so that a chain that several of
-// them share is followed only once.
-pub fn Catalog.latest_numbers(self, starts: [PartNumber]) -> Map<PartNumber, PartNumber> {
-  claim every start in starts { result.has(start) }
-  claim every number, last in result { last == @latest_number(number) }
+// The latest number for some of those that were replaced one for one.
+pub data LatestNumbers { latest: Map<PartNumber, PartNumber> }
+
+pub fn LatestNumbers.of(self, number: PartNumber) -> PartNumber { @latest.get(number) else number }
+
+// Finds the latest number for each of these. A chain that several share is followed only once.
+pub fn Catalog.latest_numbers(self, starts: [PartNumber]) -> LatestNumbers {
+  claim every start in starts { result.of(start) == @latest_number(start) }
 
   var latest = Map<PartNumber, PartNumber>()
-  for start in starts {
+  for at, start in starts {
     invariant every known, last in latest { last == @latest_number(known) }
+    invariant every done in starts[..at] { latest.has(done) or @latest_number(done) == done }
 
-    var passed: List<PartNumber> = [start], number = copy start
+    var passed = List<PartNumber>(), number = copy start
     while not latest.has(number) and @sole_replacement(number) is some(next) {
       invariant every earlier in passed { @latest_number(earlier) == @latest_number(number) }
+      invariant number == start or passed.has(start)
 
-      passed.push(next)
+      passed.push(number)
       number = next
     }
 
@@ -168,7 +173,7 @@ pub fn Catalog.latest_numbers(self, starts: [PartNumber]) -> Map<PartNumber, Par
     for earlier in passed { latest[earlier] = last }
   }
 
-  latest
+  LatestNumbers { latest }
 }
 
 // What replaced this number one for one, if anything did.

@@ -5,7 +5,7 @@ pub module
 part deposit_rules
 
 import ./amounts { Count, Price, Quantity }
-import ./catalog { Catalog, Item, PartNumber, quantity_of }
+import ./catalog { Catalog, Item, LatestNumbers, PartNumber, quantity_of }
 import ./matching { Fit, Pairing }
 
 // The core charges on some units of a part. `amount` is for each unit.
@@ -44,14 +44,14 @@ pub fn settle(catalog: Catalog, deposits: [Deposit], cores: [Item]) -> Settlemen
   // A deposit is paired under its latest number, but keeps its own in the settlement.
   numbers = Set.of(deposits.map(deposit => deposit.part)).keys()
   latest = catalog.latest_numbers(numbers)
-  fits = find_fits(catalog, Set.of(numbers.map(number => latest[number])), cores)
+  fits = find_fits(catalog, Set.of(numbers.map(number => latest.of(number))), cores)
 
   largest_first = deposits.sorted_by(deposit => -deposit.amount.units)
   held =
-    largest_first.map(deposit => Item { part: latest[deposit.part], quantity: deposit.quantity })
+    largest_first.map(deposit => Item { part: latest.of(deposit.part), quantity: deposit.quantity })
   settlement = apply(matching.pair_off(cores, held, fits), largest_first, cores)
   prove every open in settlement.open_deposits {
-    numbers.has(open.part) and latest.get(open.part) == catalog.latest_number(open.part)
+    numbers.has(open.part) and latest.of(open.part) == catalog.latest_number(open.part)
   }
 
   // Nothing is proved about how much the flow pairs off.
@@ -154,14 +154,14 @@ fn apply(pairings: [Pairing], deposits: [Deposit], cores: [Item]) -> Settlement 
   }
 }
 
-fn Settlement.has_pair_left(self, fits: [Fit], latest: Map<PartNumber, PartNumber>) -> Bool {
+fn Settlement.has_pair_left(self, fits: [Fit], latest: LatestNumbers) -> Bool {
   claim result == any fit in fits {
     (any core in @uncredited_cores { core.part == fit.core })
-      and any deposit in @open_deposits { latest.get(deposit.part) == fit.deposit }
+      and any deposit in @open_deposits { latest.of(deposit.part) == fit.deposit }
   }
 
   spare = Set.of(@uncredited_cores.map(core => core.part))
-  open = Set.of(@open_deposits.map(deposit => latest[deposit.part]))
+  open = Set.of(@open_deposits.map(deposit => latest.of(deposit.part)))
   fits.any(fit => spare.has(fit.core) and open.has(fit.deposit))
 }
 
