@@ -83,6 +83,14 @@ test "a caller can put a current part on special, and no other" {
   expect pump_on_special("X") fails counter.UnknownSpecial { part: "X" }
 }
 
+test "a caller can tell which part has no cost" {
+  plain = pump_dealer("pumps")
+  part = Part { description: "Pump", category: "pumps", cost: 0 }
+  dealer = Dealer(Catalog(Map.of_pairs([("PUMP", part)]), Map()), plain.pricing, plain.tax)
+  expect dealer.quote(Order { items: [Item { part: "PUMP" }] })
+    fails counter.UnknownCost { part: "PUMP" }
+}
+
 test "a caller can return a part once, and tell why it's refused again" {
   dealer = pump_dealer("pumps")
   items: List<ReturnItem> = [ReturnItem { part: "PUMP" }]
