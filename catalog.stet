@@ -171,6 +171,9 @@ pub fn Catalog.latest_numbers(self, starts: [PartNumber]) -> LatestNumbers {
 
     last = copy (latest.get(number) else number)
     for earlier in passed { latest[earlier] = last }
+
+    // A number that wasn't replaced one for one is its own latest, and needs no entry.
+    prove latest.has(start) or @latest_number(start) == start
   }
 
   LatestNumbers { latest }
