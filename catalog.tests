@@ -1,6 +1,6 @@
-const plain_part = Part { description: "Part", cost: 1 }
+import ./samples { item }
 
-fn item(part: PartNumber, quantity: Quantity = 1) -> Item { Item { part, quantity } }
+const plain_part = Part { description: "Part", cost: 1 }
 
 // The current parts are A, B and C.
 fn catalog_with(replacements: [(PartNumber, Kit)]) -> Catalog {

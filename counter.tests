@@ -1,4 +1,4 @@
-import ./samples { item, sample_dealer }
+import ./samples { back, deposit, item, sample_dealer, sold }
 
 test "a retail ticket has the kit's parts, their deposits, freight and tax" {
   ticket =
@@ -57,13 +57,8 @@ test "freight is taxed if the dealer says so, and an exempt account pays no tax"
 test "a receipt has what each unit was charged, and no tax on freight" {
   dealer = sample_dealer(on_freight: true)
   order = Order { account: "garage", items: [item("OLD", 2)], freight: 12 }
-  expect dealer.quote(order).receipt == Receipt {
-    lines: [
-      ReceiptLine { part: "PUMP", quantity: 2, price: 135, core_charge: 40, final_sale: false },
-      ReceiptLine { part: "SEAL", quantity: 4, price: 2.70, core_charge: 0, final_sale: false },
-    ],
-    tax: 28.08,
-  }
+  expect dealer.quote(order).receipt
+    == Receipt { lines: [sold("PUMP", 2, 135, core_charge: 40), sold("SEAL", 4, 2.70)], tax: 28.08 }
 
   expect dealer.quote(Order { ..order, account: "city" }).receipt.tax == 0
   expect dealer.quote(Order { freight: 12 }).receipt == Receipt { lines: [], tax: 0 }
@@ -79,7 +74,7 @@ test "a core that comes back later is refunded, but only once" {
 }
 
 test "a refund is what was paid, even if the core charge has changed since" {
-  order = Order { cores: [item("PUMP")], open_deposits: [Deposit { part: "PUMP", amount: 35 }] }
+  order = Order { cores: [item("PUMP")], open_deposits: [deposit("PUMP", 35)] }
   expect sample_dealer().quote(order).totals.due == -35
 }
 
@@ -89,7 +84,7 @@ test "two equal sales have equal receipts, and one order can return both" {
   second = dealer.quote(Order { items: [item("PUMP")], open_deposits: first.cores.open_deposits })
   expect first.receipt == second.receipt
 
-  request = Return { receipt: first.receipt, items: [refunds.ReturnItem { part: "PUMP" }] }
+  request = Return { receipt: first.receipt, items: [back("PUMP")] }
   order = Order { returns: [request, request], open_deposits: second.cores.open_deposits }
   expect dealer.quote(order).totals.due == -410
 }
@@ -120,17 +115,14 @@ test "returns are refused when what's charged, or what's paid back, is a cent to
   terms = ReturnTerms { restocking_fee: 100 }
   dealer = Dealer(sample.catalog, sample.pricing, sample.tax, sample.accounts, terms)
   most: Price = Money.units(Int.max_value())
-  line = ReceiptLine { part: "X", quantity: 1, price: most - 1, core_charge: 0, final_sale: false }
-  request = Return {
-    receipt: Receipt { lines: [line], tax: 1 },
-    items: [refunds.ReturnItem { part: "X" }],
-  }
+  line = sold("X", 1, most - 1)
+  request = Return { receipt: Receipt { lines: [line], tax: 1 }, items: [back("X")] }
 
   order = Order { returns: [request], freight: 1 }
   expect dealer.quote(order).totals.due == 0
   expect dealer.quote(Order { ..order, freight: 1.01 }) fails amounts.TooLarge {}
 
-  cent = Deposit { part: "PUMP", amount: 0.01 }
+  cent = deposit("PUMP", 0.01)
   expect dealer.quote(Order {
     ..order,
     cores: [item("PUMP")],

@@ -1,10 +1,5 @@
 import ./catalog { Kit, Part }
-
-fn core(part: PartNumber, quantity: Quantity = 1) -> Item { Item { part, quantity } }
-
-fn deposit(part: PartNumber, amount: Price, quantity: Quantity = 1) -> Deposit {
-  Deposit { part, quantity, amount }
-}
+import ./samples { deposit, item }
 
 fn credit(number: PartNumber, cancels: Deposit) -> Credit { Credit { core: number, cancels } }
 
@@ -13,13 +8,13 @@ fn settled(deposits: [Deposit], cores: [Item]) -> Settlement {
   part = Part { description: "Part", cost: 1 }
   catalog = Catalog(
     Map.of_pairs([("A", part), ("B", part)]),
-    Map.of_pairs([("OLDER", [core("OLD")]), ("OLD", [core("A"), core("B", 2)])]),
+    Map.of_pairs([("OLDER", [item("OLD")]), ("OLD", [item("A"), item("B", 2)])]),
   )
   settle(catalog, deposits, cores)
 }
 
 test "deposits that no core cancels stay open" {
-  expect settled([deposit("A", 50, 3)], [core("A")]) == Settlement {
+  expect settled([deposit("A", 50, 3)], [item("A")]) == Settlement {
     credits: [credit("A", deposit("A", 50))],
     uncredited_cores: [],
     open_deposits: [deposit("A", 50, 2)],
@@ -27,15 +22,15 @@ test "deposits that no core cancels stay open" {
 }
 
 test "a spare core, another part's core and an unknown one earn nothing" {
-  expect settled([deposit("A", 50)], [core("B"), core("A", 3), core("JUNK")]) == Settlement {
+  expect settled([deposit("A", 50)], [item("B"), item("A", 3), item("JUNK")]) == Settlement {
     credits: [credit("A", deposit("A", 50))],
-    uncredited_cores: [core("B"), core("A", 2), core("JUNK")],
+    uncredited_cores: [item("B"), item("A", 2), item("JUNK")],
     open_deposits: [],
   }
 }
 
 test "an old unit cancels only the largest of its kit's deposits" {
-  expect settled([deposit("B", 20, 2), deposit("A", 50)], [core("OLDER")]) == Settlement {
+  expect settled([deposit("B", 20, 2), deposit("A", 50)], [item("OLDER")]) == Settlement {
     credits: [credit("OLDER", deposit("A", 50))],
     uncredited_cores: [],
     open_deposits: [deposit("B", 20, 2)],
@@ -43,44 +38,44 @@ test "an old unit cancels only the largest of its kit's deposits" {
 }
 
 test "the order of the cores doesn't change the refund" {
-  cores = each([core("OLD"), core("A")], [core("A"), core("OLD")])
+  cores = each([item("OLD"), item("A")], [item("A"), item("OLD")])
   settlement = settled([deposit("A", 50), deposit("B", 20)], cores)
   expect settlement.credits.sorted_by(given => given.core[..])
     == [credit("A", deposit("A", 50)), credit("OLD", deposit("B", 20))]
 }
 
 test "a deposit is refunded after its part was replaced or dropped from the catalog" {
-  expect settled([deposit("OLD", 45), deposit("GONE", 9)], [core("OLDER"), core("GONE")]).credits
+  expect settled([deposit("OLD", 45), deposit("GONE", 9)], [item("OLDER"), item("GONE")]).credits
     == [credit("OLDER", deposit("OLD", 45)), credit("GONE", deposit("GONE", 9))]
 }
 
 test "one part of a kit doesn't cancel the deposit on the unit that the kit replaced" {
-  expect settled([deposit("OLD", 45)], [core("B")]).credits.is_empty()
+  expect settled([deposit("OLD", 45)], [item("B")]).credits.is_empty()
 }
 
 test "deposits on a number and on its one-for-one replacement go by amount, and then by turn" {
   (first, second) = each(("OLDER", "OLD"), ("OLD", "OLDER"))
   expect settled(
     [deposit(first, 45), deposit(second, 50), deposit(second, 45)],
-    [core("OLD", 2)],
+    [item("OLD", 2)],
   ).credits == [credit("OLD", deposit(second, 50)), credit("OLD", deposit(first, 45))]
 }
 
 test "of two equal deposits, the earlier is canceled" {
-  expect settled([deposit("B", 20), deposit("A", 20)], [core("OLD")]).open_deposits
+  expect settled([deposit("B", 20), deposit("A", 20)], [item("OLD")]).open_deposits
     == [deposit("A", 20)]
 }
 
 test "of two cores that fit the last deposit, the earlier is credited" {
-  cores = each([core("OLD"), core("A")], [core("A"), core("OLD")])
+  cores = each([item("OLD"), item("A")], [item("A"), item("OLD")])
   expect settled([deposit("A", 50)], cores).uncredited_cores == [cores[1]]
 }
 
 test "a repeated number's entries are each used in their own turn" {
   deposits = [deposit("A", 20, 2), deposit("A", 50, 3)]
-  expect settled(deposits, [core("A", 2), core("OLD"), core("A", 3), core("OLD")]).uncredited_cores
-    == [core("A"), core("OLD")]
-  expect settled(deposits, [core("A", 2), core("A", 2)]) == Settlement {
+  expect settled(deposits, [item("A", 2), item("OLD"), item("A", 3), item("OLD")]).uncredited_cores
+    == [item("A"), item("OLD")]
+  expect settled(deposits, [item("A", 2), item("A", 2)]) == Settlement {
     credits: [
       credit("A", deposit("A", 50, 2)),
       credit("A", deposit("A", 50)),
@@ -124,7 +119,7 @@ test "no search finds a larger refund" (returned: [Returned; 3], held: [Held; 4]
     held.map(
       entry => deposit(entry.number.text, amounts.Money.units(entry.dollars * 100), entry.quantity)
     ),
-    returned.map(entry => core(entry.number.text, entry.quantity)),
+    returned.map(entry => item(entry.number.text, entry.quantity)),
   )
 
   singles = returned.flat_map(entry => List.filled(entry.quantity, entry.number))
@@ -147,7 +142,7 @@ fn drawn_catalog(kits: [DrawnKit]) -> Catalog {
     var picks: List<Pick> = [drawn.first]
     if drawn.second is some(second) { picks.push(second) }
     replacements["OLD{at}"] =
-      picks.map(pick => core(numbers[Int(pick.place) % numbers.size], pick.quantity))
+      picks.map(pick => item(numbers[Int(pick.place) % numbers.size], pick.quantity))
   }
 
   Catalog(parts, replacements)
@@ -164,13 +159,13 @@ fn Catalog.renumbered(self, from: PartNumber, to: PartNumber, updates_kits: Bool
     }
   }
 
-  replacements[from] = [core(to)]
+  replacements[from] = [item(to)]
   Catalog(parts, replacements)
 }
 
 fn Catalog.refunds(self, handed_in: PartNumber, paid_on: PartNumber) -> Bool {
   paid = deposit(paid_on, 45)
-  settle(self, [paid], [core(handed_in)]).credits == [credit(handed_in, paid)]
+  settle(self, [paid], [item(handed_in)]).credits == [credit(handed_in, paid)]
 }
 
 // The rule for a fit, one step at a time.
@@ -189,7 +184,7 @@ test "a core earns just the deposits that a model says it fits" (kits: [DrawnKit
   catalog = drawn_catalog(kits)
   numbers = catalog.parts.keys() + catalog.replacements.keys()
   for handed_in in numbers {
-    settlement = settle(catalog, numbers.map(number => deposit(number, 45)), [core(handed_in, 9)])
+    settlement = settle(catalog, numbers.map(number => deposit(number, 45)), [item(handed_in, 9)])
     expect settlement.open_deposits.map(open => open.part)
       == numbers.filter(paid_on => not catalog.fits_by_model(handed_in, paid_on))
   }

@@ -1,4 +1,4 @@
-const example: [u8] = embed "examples/dealer.json"
+import ./samples { example_dealer, with_returns, with_specials }
 
 fn refusal_of(source: [u8]) -> Text {
   _ = read_dealer(source) catch e { return "{e}" }
@@ -6,9 +6,11 @@ fn refusal_of(source: [u8]) -> Text {
 }
 
 // What's wrong with the example dealer after an edit.
-fn refusal(original: Str, edited: Str) -> Text { refusal_of(example.replace(original, edited)) }
+fn refusal(original: Str, edited: Str) -> Text {
+  refusal_of(example_dealer.replace(original, edited))
+}
 
-test "the example dealer is read" { expect read_dealer(example).catalog.parts.size == 5 }
+test "the example dealer is read" { expect read_dealer(example_dealer).catalog.parts.size == 5 }
 
 test "a mistake in a dealer's file is refused, with its place" {
   expect refusal(`"margin_floor"`, `"margin_flor"`)
@@ -39,7 +41,7 @@ test "a mistake in a dealer's file is refused, with its place" {
 }
 
 test "of several mistakes, the catalog's is named, then a floor's, then the first account's" {
-  var source = example
+  var source = example_dealer
     .replace(`"fluids": {`, `"Fluids": {`)
     .replace(
       `{ "cost_plus": 25 }`,
@@ -59,12 +61,9 @@ test "of several mistakes, the catalog's is named, then a floor's, then the firs
   expect read_dealer(source) fails catalog.Problem.replacement_loop(["ALT-100", "ALT-200"])
 }
 
-fn with_returns(terms: Str) -> List<u8> {
-  example.replace(`"tax":`, "\"returns\": {terms}, \"tax\":")
-}
-
 test "the terms for returns are optional, and so is each of their fields" {
-  expect read_dealer(example).return_terms == ReturnTerms { restocking_fee: 0, final_sale: Set() }
+  expect read_dealer(example_dealer).return_terms
+    == ReturnTerms { restocking_fee: 0, final_sale: Set() }
   expect read_dealer(with_returns(`{}`)).return_terms == ReturnTerms {}
   expect read_dealer(
     with_returns(`{"restocking_fee": 100, "final_sale": ["fluids", "fluids"]}`)
@@ -90,12 +89,8 @@ test "the first unknown final-sale category by name is refused, after every othe
   )
 }
 
-fn with_specials(specials: Str) -> List<u8> {
-  example.replace(`"parts":`, "\"specials\": {specials}, \"parts\":")
-}
-
 test "specials are optional" {
-  expect read_dealer(example).specials.is_empty()
+  expect read_dealer(example_dealer).specials.is_empty()
   expect read_dealer(with_specials(`{}`)).specials.is_empty()
 }
 
@@ -115,7 +110,7 @@ test "a special's number is refused after every other mistake" {
   var source = with_specials(`{"AAA-1": 5}`)
   expect read_dealer(source) fails UnknownSpecial { part: "AAA-1" }
 
-  source = source.replace(`"tax":`, `"returns": {"final_sale": ["tires"]}, "tax":`)
+  source = with_returns(`{"final_sale": ["tires"]}`, source)
   expect read_dealer(source) fails UnknownCategory.final_sale("tires")
 
   source = source.replace(`"part": "HRN-12"`, `"part": "HRN-13"`)
@@ -290,7 +285,7 @@ fn expect_bytes_placed(source: [u8], refuse: fn([u8]) -> Text) {
 
 test "the first bad byte is placed as a syntax error would be, wherever it is" {
   (mark, line_end) = (each("", "\u{feff}"), each("\n", "\r\n", ""))
-  dealer = example.replace("Flange", "Ö€𝄞").replace("\n", line_end)
+  dealer = example_dealer.replace("Flange", "Ö€𝄞").replace("\n", line_end)
   expect_bytes_placed(concat([mark, dealer]), refusal_of)
 
   order = full_order.replace(`"e"`, `"Ö€𝄞"`).replace("\n", line_end)

@@ -1,6 +1,4 @@
-fn deposit(part: PartNumber, amount: Price, quantity: Quantity = 1) -> Deposit {
-  Deposit { part, quantity, amount }
-}
+import ./samples { deposit }
 
 const at_fifty = Wanted { part: "A", amount: 50 }
 const at_any_amount = Wanted { part: "A" }

@@ -2,7 +2,7 @@ import ./counter { Account, Dealer, Order }
 import ./pricing { Agreement, Terms }
 import ./receipts { Receipt, ReceiptLine, ReturnTerms }
 import ./refunds { Return, ReturnItem }
-import ./samples { item, sample_dealer }
+import ./samples { back, deposit, item, sample_dealer, sold }
 
 fn printed(order: Order) -> Text { ticket_text(sample_dealer().quote(order)) }
 
@@ -43,8 +43,7 @@ test "a ticket shows substitutions, freight, tax and cores" {
 }
 
 test "a ticket that pays the customer ends with the refund" {
-  text =
-    printed(Order { cores: [item("PUMP")], open_deposits: [Deposit { part: "PUMP", amount: 35 }] })
+  text = printed(Order { cores: [item("PUMP")], open_deposits: [deposit("PUMP", 35)] })
   expect text.starts_with("Parts ticket: retail\n\nQty")
   expect text.words().list().last_items(3) == ["Refund", "due", "35.00"]
 }
@@ -71,7 +70,7 @@ test "a ticket shows the parts that came back, their deposits and the four total
   terms = ReturnTerms { restocking_fee: 10 }
   dealer = Dealer(sample.catalog, sample.pricing, sample.tax, sample.accounts, terms)
   sale = dealer.quote(Order { items: [item("OLD", 3)], cores: [item("PUMP")] })
-  items = [ReturnItem { part: "PUMP", quantity: 3 }, ReturnItem { part: "SEAL", defective: true }]
+  items = [back("PUMP", 3), back("SEAL", defective: true)]
   order = Order {
     items: [item("SEAL")],
     open_deposits: sale.cores.open_deposits,
@@ -108,8 +107,8 @@ test "a returned line has one row for each amount of deposit that it refunds" {
   receipt = sample_dealer().quote(Order { items: [item("PUMP", 6)] }).receipt
   paid: List<Price> = [35, 45, 40, 35, 40, 35, 30]
   text = printed(Order {
-    open_deposits: paid.map(amount => Deposit { part: "PUMP", amount }),
-    returns: [Return { receipt, items: [ReturnItem { part: "PUMP", quantity: 6 }] }],
+    open_deposits: paid.map(amount => deposit("PUMP", amount)),
+    returns: [Return { receipt, items: [back("PUMP", 6)] }],
   })
 
   expect text.lines().filter(line => line.contains("Deposit refunded")) == [
@@ -121,9 +120,9 @@ test "a returned line has one row for each amount of deposit that it refunds" {
 
 // The part is free, and has a core charge but no open deposit.
 fn printed_return(part: Text) -> Text {
-  line = ReceiptLine { part, quantity: 1, price: 0, core_charge: 5, final_sale: false }
+  line = sold(part, 1, 0, core_charge: 5)
   receipt = Receipt { lines: [line], tax: 0 }
-  printed(Order { returns: [Return { receipt, items: [ReturnItem { part }] }] })
+  printed(Order { returns: [Return { receipt, items: [back(part)] }] })
 }
 
 test "a return that refunds nothing still shows its totals" {

@@ -1,10 +1,4 @@
-fn sold(part: PartNumber, quantity: Quantity, price: Price, core_charge: Price = 0) -> ReceiptLine {
-  ReceiptLine { part, quantity, price, core_charge, final_sale: false }
-}
-
-fn back(part: PartNumber, quantity: Quantity = 1, defective: Bool = false) -> ReturnItem {
-  ReturnItem { part, quantity, defective }
-}
+import ./samples { back, deposit, sold }
 
 // The fee is 10%.
 fn refund_of(receipt: Receipt, items: [ReturnItem], open_deposits: [Deposit] = []) -> Refund {
@@ -16,7 +10,7 @@ fn pumps_and_seals() -> Receipt {
 }
 
 test "a return refunds the price, its share of the tax and the deposits that are open" {
-  open = [Deposit { part: "PUMP", amount: 35 }, Deposit { part: "PUMP", amount: 40 }]
+  open = [deposit("PUMP", 35), deposit("PUMP", 40)]
   expect refund_of(pumps_and_seals(), [back("PUMP", 2)], open) == Refund {
     lines: [
       ReturnedLine {
@@ -69,7 +63,7 @@ test "a receipt with no value refunds no tax" {
 
 test "two returns can't refund the same deposit, and the first gets it" {
   request = Return { receipt: pumps_and_seals(), items: [back("PUMP")] }
-  outcome = take_back([request, request], [Deposit { part: "PUMP", amount: 40 }], 0)
+  outcome = take_back([request, request], [deposit("PUMP", 40)], 0)
   expect outcome.refunds.map(given => given.returned_deposits) == [40, 0]
   expect outcome.open_deposits.is_empty()
 }
@@ -77,12 +71,12 @@ test "two returns can't refund the same deposit, and the first gets it" {
 test "an earlier return may take the deposit that's equal to a later one's" {
   dearer = Receipt { lines: [sold("PUMP", 1, 100, core_charge: 50)], tax: 0 }
   requests = [dearer, pumps_and_seals()].map(receipt => Return { receipt, items: [back("PUMP")] })
-  open = [Deposit { part: "PUMP", amount: 40 }, Deposit { part: "PUMP", amount: 35 }]
+  open = [deposit("PUMP", 40), deposit("PUMP", 35)]
   expect take_back(requests, open, 0).refunds.map(given => given.returned_deposits) == [40, 35]
 }
 
 test "a part with no core charge cancels no deposit, and isn't said to lack one" {
-  open = [Deposit { part: "SEAL", amount: 0 }, Deposit { part: "SEAL", amount: 5 }]
+  open = [deposit("SEAL", 0), deposit("SEAL", 5)]
   outcome = take_back([Return { receipt: pumps_and_seals(), items: [back("SEAL", 2)] }], open, 0)
   expect outcome.open_deposits == open and outcome.refunds[0].lines[0].no_open_deposit == 0
 }

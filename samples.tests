@@ -1,9 +1,30 @@
+// The values and dealers that the tests of several modules share.
 import ./amounts { Price, Quantity }
 import ./catalog { Catalog, Item, Part, PartNumber }
 import ./counter { Account, Dealer, Tax }
+import ./deposits { Deposit }
 import ./pricing { Agreement, Band, Policy }
+import ./receipts { ReceiptLine }
+import ./refunds { ReturnItem }
 
 pub fn item(part: PartNumber, quantity: Quantity = 1) -> Item { Item { part, quantity } }
+
+pub fn deposit(part: PartNumber, amount: Price, quantity: Quantity = 1) -> Deposit {
+  Deposit { part, quantity, amount }
+}
+
+pub fn sold(
+  part: PartNumber,
+  quantity: Quantity,
+  price: Price,
+  core_charge: Price = 0,
+) -> ReceiptLine {
+  ReceiptLine { part, quantity, price, core_charge, final_sale: false }
+}
+
+pub fn back(part: PartNumber, quantity: Quantity = 1, defective: Bool = false) -> ReturnItem {
+  ReturnItem { part, quantity, defective }
+}
 
 // OLD was replaced by a pump and two seals, which retail at 150 and 3.
 pub fn sample_dealer(on_freight: Bool = false, specials: List<(PartNumber, Price)> = []) -> Dealer {
@@ -24,4 +45,14 @@ pub fn sample_dealer(on_freight: Bool = false, specials: List<(PartNumber, Price
     ]),
     specials: Map.of_pairs(specials),
   )
+}
+
+pub const example_dealer: [u8] = embed "examples/dealer.json"
+
+pub fn with_specials(specials: Str, source: [u8] = example_dealer) -> List<u8> {
+  source.replace(`"parts":`, "\"specials\": {specials}, \"parts\":")
+}
+
+pub fn with_returns(terms: Str, source: [u8] = example_dealer) -> List<u8> {
+  source.replace(`"tax":`, "\"returns\": {terms}, \"tax\":")
 }

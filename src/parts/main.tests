@@ -7,16 +7,15 @@ import pricing { Basis }
 import receipts { Receipt, ReceiptLine }
 import refunds { Return, ReturnItem }
 import server/scenarios { CommandResult, run_command, write_file }
-import ../../samples { item }
+import ../../samples { back, deposit, example_dealer, item, sold, with_returns, with_specials }
 
-const dealer: [u8] = embed "../../examples/dealer.json"
 const order: [u8] = embed "../../examples/order.json"
 const core_return: [u8] = embed "../../examples/core-return.json"
 const part_return: [u8] = embed "../../examples/part-return.json"
 
 fn with_examples(scene: fn()) {
   scenarios.run(main, autostart: false, () => {
-    write_file("dealer.json", dealer)
+    write_file("dealer.json", example_dealer)
     write_file("order.json", order)
     scene()
   })
@@ -64,7 +63,7 @@ test "a bad order prints no ticket" with scenarios {
 
 test "a catalog with a loop is refused, even if the order doesn't touch it" with scenarios {
   with_examples(() => {
-    write_file("dealer.json", dealer.replace(`"part": "HRN-12"`, `"part": "ALT-100"`))
+    write_file("dealer.json", example_dealer.replace(`"part": "HRN-12"`, `"part": "ALT-100"`))
     expect run_command("dealer.json", input: `{}`)
       == refused("dealer: the replacements form a loop: ALT-100 -> ALT-200 -> ALT-100")
   })
@@ -80,7 +79,7 @@ test "a missing file or operand exits with 2" with scenarios {
 
 test "a floor for a misspelled category refuses the dealer, whatever the order" with scenarios {
   with_examples(() => {
-    write_file("dealer.json", dealer.replace(`"batteries": 25`, `"battery": 25`))
+    write_file("dealer.json", example_dealer.replace(`"batteries": 25`, `"battery": 25`))
     refusal = refused("dealer: there's a margin floor for category battery, which no part has")
     expect run_command("dealer.json order.json") == refusal
     expect run_command("dealer.json", input: `{}`) == refusal
@@ -89,7 +88,7 @@ test "a floor for a misspelled category refuses the dealer, whatever the order" 
 
 test "terms for a misspelled category refuse the dealer, even at retail" with scenarios {
   with_examples(() => {
-    write_file("dealer.json", dealer.replace(`"fluids": {`, `"Fluids": {`))
+    write_file("dealer.json", example_dealer.replace(`"fluids": {`, `"Fluids": {`))
     expect run_command("dealer.json", input: `{"items": [{"part": "BLT-8"}]}`)
       == refused("dealer: account hillside has terms for category Fluids, which no part has")
   })
@@ -99,7 +98,7 @@ test "a category needs no floor" with scenarios {
   with_examples(() => {
     write_file(
       "dealer.json",
-      dealer.replace(",\n    " + `"category_floors": { "batteries": 25 }`, ""),
+      example_dealer.replace(",\n    " + `"category_floors": { "batteries": 25 }`, ""),
     )
     expect ticket_from("dealer.json order.json").totals.due == 571.97
   })
@@ -107,7 +106,7 @@ test "a category needs no floor" with scenarios {
 
 test "a refusal names the entry that's wrong, even in a file of one line" with scenarios {
   with_examples(() => {
-    one_line = dealer.replace("\n", "")
+    one_line = example_dealer.replace("\n", "")
     write_file("dealer.json", one_line.replace(`"BAT-48":`, `"BLT-8":`))
     expect run_command("dealer.json order.json") == refused(`dealer: "parts.BLT-8": appears twice`)
 
@@ -131,7 +130,7 @@ test "a refusal is one line with no control characters, whatever a name holds" w
       (`"fluids": {`, "{name}: \{"),
     )
 
-    write_file("dealer.json", dealer.replace(original, edited))
+    write_file("dealer.json", example_dealer.replace(original, edited))
     outcome = run_command("dealer.json order.json")
     expect outcome.exit_code == 1 and outcome.stdout == ""
     expect outcome.stderr.contains(`a\x0a\x1b\xc2\x9b\xe2\x80\xa8\xe2\x80\xaez`)
@@ -139,14 +138,11 @@ test "a refusal is one line with no control characters, whatever a name holds" w
   })
 }
 
-// The example dealer, with a restocking fee and a final-sale category.
-fn dealer_with_returns() -> List<u8> {
-  dealer.replace(`"tax":`, `"returns": {"restocking_fee": 10, "final_sale": ["fluids"]}, "tax":`)
-}
+const fee_and_final_sale = `{"restocking_fee": 10, "final_sale": ["fluids"]}`
 
 test "a misspelled final-sale category refuses the dealer, whatever the order" with scenarios {
   with_examples(() => {
-    write_file("dealer.json", dealer_with_returns().replace(`["fluids"]`, `["fluid"]`))
+    write_file("dealer.json", with_returns(fee_and_final_sale).replace(`["fluids"]`, `["fluid"]`))
     refusal = refused("dealer: there's a final-sale rule for category fluid, which no part has")
     expect run_command("dealer.json order.json") == refusal
     expect run_command("dealer.json", input: `{}`) == refusal
@@ -155,19 +151,15 @@ test "a misspelled final-sale category refuses the dealer, whatever the order" w
 
 fn with_return_terms(scene: fn()) {
   with_examples(() => {
-    write_file("dealer.json", dealer_with_returns())
+    write_file("dealer.json", with_returns(fee_and_final_sale))
     scene()
   })
-}
-
-fn sold(part: Text, quantity: Quantity, price: Price, core_charge: Price = 0) -> ReceiptLine {
-  ReceiptLine { part, quantity, price, core_charge, final_sale: false }
 }
 
 test "the example order prints as before, and its JSON has a receipt" with scenarios {
   with_examples(() => {
     before = run_command("dealer.json order.json")
-    write_file("dealer.json", dealer_with_returns())
+    write_file("dealer.json", with_returns(fee_and_final_sale))
     expect run_command("dealer.json order.json") == before
 
     sale = ticket_from("dealer.json order.json")
@@ -201,10 +193,6 @@ test "a final sale is marked on the ticket, beside any other remark, and its rec
   })
 }
 
-fn back(part: Text, quantity: Quantity = 1, defective: Bool = false) -> ReturnItem {
-  ReturnItem { part, quantity, defective }
-}
-
 fn ticket_for(next: Order) -> Ticket { ticket_from("dealer.json", json.encode(next)) }
 fn outcome_of(next: Order) -> CommandResult { run_command("dealer.json", input: json.encode(next)) }
 
@@ -236,7 +224,7 @@ test "a returned part refunds its deposit, and a core can't refund it again" wit
     expect ticket.refunded() == [144, 11.88, 45, 14.40, -186.48]
     expect ticket.returns[0].receipt.lines[0] == sold("ALT-300", 1, 144, core_charge: 45)
     expect ticket.returns[0].receipt.tax == 27.02
-    expect ticket.cores.open_deposits == [Deposit { part: "BAT-48", amount: 18 }]
+    expect ticket.cores.open_deposits == [deposit("BAT-48", 18)]
 
     expect outcome_of(next).stdout
       .lines()
@@ -282,7 +270,7 @@ test "a defective part is exchanged for nothing" with scenarios {
 
     with_core = ticket_for(Order { ..exchange, cores: [item("BAT-48")] })
     expect with_core.totals.due == -18
-    expect with_core.cores.open_deposits == [Deposit { part: "ALT-300", amount: 45 }]
+    expect with_core.cores.open_deposits == [deposit("ALT-300", 45)]
 
     // The return can't take the new battery's deposit.
     expect ticket_for(Order { ..exchange, open_deposits: [] }).refunded()
@@ -295,7 +283,7 @@ test "a refund goes by the receipt, and only the fee by today's terms" with scen
     next = Order { ..example_return([back("HRN-12", 2)]), open_deposits: [] }
     write_file(
       "dealer.json",
-      dealer_with_returns()
+      with_returns(fee_and_final_sale)
         .replace(`"HRN-12": {`, `"HRN-14": {`)
         .replace("14.50", "30.00")
         .replace(`"replacements": {`, `"replacements": {"HRN-12": [{"part": "HRN-14"}],`)
@@ -335,7 +323,7 @@ test "one order returns parts on two receipts" with scenarios {
 test "a final sale comes back only if it's defective, whatever today's terms" with scenarios {
   with_return_terms(() => {
     receipt = ticket_for(Order { account: "hillside", items: [item("OIL-55")] }).receipt
-    if each(false, true) { write_file("dealer.json", dealer) }
+    if each(false, true) { write_file("dealer.json", example_dealer) }
 
     var next = Order { account: "hillside", returns: [Return { receipt, items: [back("OIL-55")] }] }
     expect outcome_of(next)
@@ -349,7 +337,7 @@ test "a final sale comes back only if it's defective, whatever today's terms" wi
 test "a part that was sold before its category became final sale still comes back" with scenarios {
   with_examples(() => {
     receipt = ticket_for(Order { items: [item("OIL-55")] }).receipt
-    write_file("dealer.json", dealer_with_returns())
+    write_file("dealer.json", with_returns(fee_and_final_sale))
     expect ticket_for(Order { returns: [Return { receipt, items: [back("OIL-55")] }] }).refunded()
       == [780, 64.35, 0, 78, -766.35]
   })
@@ -378,17 +366,13 @@ test "the README's return has the example order's receipt and deposits" with sce
 
 const two_specials = `{"ALT-300": 159.99, "HRN-12": 21.00}`
 
-fn advertise(specials: Str, source: [u8] = dealer) {
-  write_file("dealer.json", source.replace(`"parts":`, "\"specials\": {specials}, \"parts\":"))
-}
-
 fn Ticket.prices(self) -> List<(Price, Basis)> {
   @lines.map(line => (line.price.charged, line.price.basis))
 }
 
 test "a walk-in customer pays the special, and sees the regular price" with scenarios {
   with_examples(() => {
-    advertise(two_specials)
+    write_file("dealer.json", with_specials(two_specials))
     next = Order { items: [item("ALT-300")] }
     expect outcome_of(next).stdout.contains(" 180.00  159.99  159.99  special\n")
     expect run_command("--json dealer.json", input: json.encode(next)).stdout
@@ -403,7 +387,7 @@ test "a walk-in customer pays the special, and sees the regular price" with scen
 
 test "an old number leads to the specials in its kit" with scenarios {
   with_examples(() => {
-    advertise(two_specials)
+    write_file("dealer.json", with_specials(two_specials))
     next = Order { items: [item("ALT-100", 2)], freight: 12.50, cores: [item("ALT-100")] }
     text = outcome_of(next).stdout
     expect text.contains(" 319.98  special\n") and text.contains(" 42.00  special\n")
@@ -418,7 +402,7 @@ test "an old number leads to the specials in its kit" with scenarios {
 test "the example order prints as before, since its prices beat the specials" with scenarios {
   with_examples(() => {
     before = run_command("dealer.json order.json")
-    advertise(two_specials)
+    write_file("dealer.json", with_specials(two_specials))
     expect run_command("dealer.json order.json") == before
     expect ticket_from("dealer.json order.json").totals.due == 586.98
   })
@@ -426,9 +410,9 @@ test "the example order prints as before, since its prices beat the specials" wi
 
 test "a part comes back at the special that was paid, after that has ended" with scenarios {
   with_examples(() => {
-    advertise(two_specials)
+    write_file("dealer.json", with_specials(two_specials))
     sale = ticket_for(Order { items: [item("ALT-300")] })
-    write_file("dealer.json", dealer)
+    write_file("dealer.json", example_dealer)
     next = Order {
       returns: [Return { receipt: sale.receipt, items: [back("ALT-300")] }],
       open_deposits: sale.cores.open_deposits,
@@ -440,7 +424,7 @@ test "a part comes back at the special that was paid, after that has ended" with
 
 test "a special that isn't below retail has no effect, and no remark" with scenarios {
   with_examples(() => {
-    advertise(each(`{"BLT-8": 1.70}`, `{"BLT-8": 2.00}`))
+    write_file("dealer.json", with_specials(each(`{"BLT-8": 1.70}`, `{"BLT-8": 2.00}`)))
     next = Order { items: [item("BLT-8", 3)] }
     expect outcome_of(next).stdout.contains(" 1.70  1.70    5.10\n")
 
@@ -451,7 +435,7 @@ test "a special that isn't below retail has no effect, and no remark" with scena
 
 test "a special is remarked before a final sale" with scenarios {
   with_examples(() => {
-    advertise(`{"OIL-55": 749.00}`, dealer_with_returns())
+    write_file("dealer.json", with_specials(`{"OIL-55": 749.00}`, with_returns(fee_and_final_sale)))
     next = Order { items: [item("OIL-55")] }
     expect outcome_of(next).stdout.contains(" 749.00  special, final sale\n")
 
@@ -462,7 +446,7 @@ test "a special is remarked before a final sale" with scenarios {
 
 test "a special caps an account's price, and stops at the floor" with scenarios {
   with_examples(() => {
-    advertise(`{"OIL-55": 749.00, "ALT-300": 130.00}`)
+    write_file("dealer.json", with_specials(`{"OIL-55": 749.00, "ALT-300": 130.00}`))
     expect outcome_of(Order { account: "hillside", items: [item("OIL-55")] }).stdout
       .contains(" 780.00  749.00  749.00  special\n")
     expect outcome_of(Order { items: [item("ALT-300")] }).stdout
@@ -481,18 +465,21 @@ test "a bad special refuses the dealer, whatever the order" with scenarios {
       (`{"HRN-12": -1}`, `"specials.HRN-12, line 2": can't be negative`),
     )
 
-    advertise(specials)
+    write_file("dealer.json", with_specials(specials))
     expect run_command("dealer.json order.json") == refused("dealer: {reason}")
     expect run_command("dealer.json", input: `{}`) == refused("dealer: {reason}")
   })
 }
 
 // The example dealer, with a cost of 0 for ALT-300.
-fn dealer_without_cost() -> List<u8> { dealer.replace("120.00", "0") }
+fn dealer_without_cost() -> List<u8> { example_dealer.replace("120.00", "0") }
 
 test "a part that costs 0 isn't sold, whatever the account or special" with scenarios {
   with_examples(() => {
-    advertise(each(`{}`, `{"ALT-300": 159.99}`), dealer_without_cost())
+    write_file(
+      "dealer.json",
+      with_specials(each(`{}`, `{"ALT-300": 159.99}`), dealer_without_cost()),
+    )
     refusal = refused("order: ALT-300 has a cost of 0, so it can't be priced")
     expect outcome_of(Order { items: [item("ALT-300")] }) == refusal
     expect run_command("dealer.json order.json") == refusal
@@ -530,11 +517,11 @@ test "a part that costs 0 still comes back, as do its cores, and other parts sel
 fn renumber_alternator(entries: Str) {
   write_file(
     "dealer.json",
-    dealer.replace("ALT-300", "ALT-400").replace(`"ALT-100":`, "{entries}, \"ALT-100\":"),
+    example_dealer.replace("ALT-300", "ALT-400").replace(`"ALT-100":`, "{entries}, \"ALT-100\":"),
   )
 }
 
-const alternator_deposit = Deposit { part: "ALT-300", amount: 45 }
+const alternator_deposit = deposit("ALT-300", 45)
 
 fn ticket_for_cores(numbers: [Text]) -> Ticket {
   ticket_for(Order {
@@ -589,7 +576,7 @@ fn deposit_rows(next: Order) -> List<Text> {
 test "a returned part refunds an older deposit after the core charge has changed" with scenarios {
   with_examples(() => {
     first = ticket_for(Order { items: [item("ALT-300")] })
-    write_file("dealer.json", dealer.replace("45.00", "50.00"))
+    write_file("dealer.json", example_dealer.replace("45.00", "50.00"))
     second = ticket_for(Order {
       items: [item("ALT-300")],
       cores: [item("ALT-300")],
@@ -613,10 +600,10 @@ test "returned parts take the deposit that's equal to theirs, and then the earli
   with_examples(() => {
     receipt = Receipt { lines: [sold("ALT-300", 4, 180, core_charge: 50)], tax: 59.40 }
     open: List<Deposit> = [
-      Deposit { part: "BAT-48", amount: 18 },
-      Deposit { part: "ALT-300", amount: 40 },
-      Deposit { part: "ALT-300", amount: 55 },
-      Deposit { part: "ALT-300", amount: 50 },
+      deposit("BAT-48", 18),
+      deposit("ALT-300", 40),
+      deposit("ALT-300", 55),
+      deposit("ALT-300", 50),
     ]
 
     var next = Order {
@@ -666,7 +653,10 @@ test "a special below the floor is remarked, even where retail is the floor" wit
       (`{}`, Basis.retail, ""),
     )
 
-    advertise(specials, dealer.replace(`"batteries": 25`, `"batteries": 35`))
+    write_file(
+      "dealer.json",
+      with_specials(specials, example_dealer.replace(`"batteries": 25`, `"batteries": 35`)),
+    )
     next = Order { items: [item("BAT-48")] }
     ticket = ticket_for(next)
     expect ticket.prices() == [(160, basis)] and ticket.totals.due == 191.20
@@ -681,7 +671,10 @@ test "bad text in a dealer or an order is refused with its place" with scenarios
     expect run_command("dealer.json order.json")
       == refused("order: must be JSON in UTF-8, but has an encoding error at byte 20")
 
-    write_file("dealer.json", dealer.replace("Flange bolt", concat(["Flange bolt 90", old_degree])))
+    write_file("dealer.json", example_dealer.replace("Flange bolt", concat([
+      "Flange bolt 90",
+      old_degree,
+    ])))
     expect run_command("dealer.json order.json")
       == refused("dealer: must be JSON in UTF-8, but has an encoding error at line 5, column 46")
   })
