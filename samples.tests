@@ -56,3 +56,7 @@ pub fn with_specials(specials: Str, source: [u8] = example_dealer) -> List<u8> {
 pub fn with_returns(terms: Str, source: [u8] = example_dealer) -> List<u8> {
   source.replace(`"tax":`, "\"returns\": {terms}, \"tax\":")
 }
+
+pub fn with_replacements(entries: Str, source: [u8] = example_dealer) -> List<u8> {
+  source.replace(`"ALT-100":`, "{entries}, \"ALT-100\":")
+}

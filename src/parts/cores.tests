@@ -1,9 +1,9 @@
 // Cores that come back on a later visit.
 import counter { Order, Ticket }
 import json
-import server/scenarios
-import ../../samples { deposit, item }
-import ./main { renumber_alternator, ticket_for, ticket_from, with_examples }
+import server/scenarios { write_file }
+import ../../samples { deposit, item, with_replacements }
+import ./main { printed_rows, renumber_alternator, ticket_for, ticket_from, with_examples }
 
 const alternator_deposit = deposit("ALT-300", 45)
 
@@ -40,6 +40,16 @@ test "a deposit follows its number when that's replaced one for one" with scenar
 
     both = ticket_for_cores(["ALT-100", "ALT-400"])
     expect both.totals.due == -45 and both.cores.uncredited_cores == [item("ALT-400")]
+  })
+}
+
+test "a core fits a deposit on another old number with the same replacement" with scenarios {
+  with_examples(() => {
+    entries = `"BAT-40": [{"part": "BAT-48"}], "BAT-44": [{"part": "BAT-48"}]`
+    write_file("dealer.json", with_replacements(entries))
+    next = Order { cores: [item("BAT-40")], open_deposits: [deposit("BAT-44", 15)] }
+    expect ticket_for(next).totals.due == -15
+    expect printed_rows(next).has("1 BAT-44 Core returned: BAT-40 -15.00 -15.00")
   })
 }
 

@@ -8,8 +8,8 @@ import refunds { Return, ReturnItem }
 import server/scenarios { run_command, write_file }
 import ../../samples { back, deposit, example_dealer, item, sold, with_returns }
 import ./main {
-  fee_and_final_sale, outcome_of, part_return, refused, renumber_alternator, ticket_for,
-  ticket_from, with_examples,
+  fee_and_final_sale, outcome_of, part_return, printed_rows, refused, renumber_alternator,
+  ticket_for, ticket_from, with_examples,
 }
 
 fn with_return_terms(scene: fn()) {
@@ -40,12 +40,8 @@ fn Ticket.refunded(self) -> List<Money> {
   ]
 }
 
-// The words of each row for a returned part's deposit.
 fn deposit_rows(next: Order) -> List<Text> {
-  text = outcome_of(next).stdout
-  text.lines()
-    .filter(line => line.contains("Deposit refunded"))
-    .map(line => line.words().list().join(" "))
+  printed_rows(next).filter(row => row.contains("Deposit refunded"))
 }
 
 // Receipts and refunds
@@ -164,6 +160,16 @@ test "one order returns parts on two receipts" with scenarios {
 
     expect ticket.refunded() == [19.83, 0.14, 0, 1.98, -17.99]
     expect ticket.returns.map(refund => refund.returned_parts) == [1.70, 18.13]
+  })
+}
+
+test "a return with no items refunds nothing, and leaves the receipt and deposits" with scenarios {
+  with_examples(() => {
+    var next = json.decode_strict<Order>(part_return)
+    next.returns[0].items = []
+    ticket = ticket_for(next)
+    expect ticket.totals.due == 0 and ticket.returns[0].receipt == next.returns[0].receipt
+    expect ticket.cores.open_deposits == [deposit("ALT-300", 45), deposit("BAT-48", 18)]
   })
 }
 
