@@ -9,7 +9,7 @@ import ./amounts { Money, Percent, Price, Quantity, share_in_cents }
 import ./catalog { Catalog, Item, PartNumber, Substitution }
 import ./deposits { Deposit, Settlement }
 import ./pricing { Agreement, Policy, UnitPrice, keeps_margin }
-import ./receipts { Receipt, ReceiptLine, ReturnTerms }
+import ./receipts { FeeRate, Receipt, ReceiptLine, ReturnTerms }
 import ./refunds { BadReturn, Refund, Return }
 
 pub data UnknownAccount { name: Text }
@@ -27,12 +27,14 @@ pub UnknownCost is Shown {
 
 pub fn Dealer.quote(self, order: Order) -> Ticket
     fails UnknownAccount | catalog.Problem | BadReturn | UnknownCost | amounts.TooLarge {
+  spec fee = @fee_rate(order.account)
+
   // An order is refused only for its account, by one of these steps, for a cost of 0, or for too
   // large an amount.
   claim succeeds
     == (@serves(order.account)
       and @catalog.resolve(order.items) returns resolution
-      and @take_back(order) returns returned
+      and refunds.take_back(order.returns, order.open_deposits, fee) returns returned
       and deposits.settle(
         @catalog,
         @all_deposits(returned.open_deposits, resolution.items),
@@ -41,7 +43,7 @@ pub fn Dealer.quote(self, order: Order) -> Ticket
       and @has_costs(resolution.items)
       and @has_retail_prices(resolution.items)
       and @charges_cents(resolution.items, order.account, order.freight)
-          + @fee_cents(returned.refunds, order.account)
+          + refunds.fee_cents(returned.refunds)
         <= Int.max_value()
       and deposits.refund_in_cents(cores.credits) + refunds.credit_cents(returned.refunds)
         <= Int.max_value())
@@ -58,7 +60,7 @@ pub fn Dealer.quote(self, order: Order) -> Ticket
   // first by part number.
   claim if fails UnknownCost { part } {
     @serves(order.account)
-      and @take_back(order) returns _
+      and refunds.take_back(order.returns, order.open_deposits, fee) returns _
       and @catalog.resolve(order.items) returns resolution
       and @is_first_without_cost(part, resolution.items)
   }
@@ -96,15 +98,13 @@ pub fn Dealer.quote(self, order: Order) -> Ticket
       == if @is_exempt(order.account) { 0 } else { @tax.cents_on(result.totals.parts.units, 0) }
   }
 
-  claim if succeeds {
-    refunds.are_refunds_for(result.returns, order.returns, @fee_rate(order.account))
-  }
+  claim if succeeds { refunds.are_refunds_for(result.returns, order.returns, fee) }
 
   // No core or deposit is lost, or counted twice.
   claim if succeeds {
     refunds.accounts_for_deposits(
       result.returns,
-      @take_back(order).open_deposits,
+      refunds.take_back(order.returns, order.open_deposits, fee).open_deposits,
       order.open_deposits,
     )
   }
@@ -112,7 +112,10 @@ pub fn Dealer.quote(self, order: Order) -> Ticket
   claim if succeeds { result.cores.accounts_for_cores(order.cores) }
   claim if succeeds {
     result.cores.accounts_for_deposits(
-      @all_deposits(@take_back(order).open_deposits, @catalog.resolve(order.items).items)
+      @all_deposits(
+        refunds.take_back(order.returns, order.open_deposits, fee).open_deposits,
+        @catalog.resolve(order.items).items,
+      )
     )
   }
 
@@ -138,15 +141,12 @@ pub fn Dealer.quote(self, order: Order) -> Ticket
     items = @catalog.resolve(order.items).items
     result.cores == deposits.settle(
       @catalog,
-      @all_deposits(@take_back(order).open_deposits, items),
+      @all_deposits(
+        refunds.take_back(order.returns, order.open_deposits, fee).open_deposits,
+        items,
+      ),
       order.cores,
     ) and result.totals.core_charges.units == @core_cents(items)
-  }
-
-  claim if succeeds {
-    before_waiver = @take_back(order).refunds
-    refunds.credit_cents(result.returns) == refunds.credit_cents(before_waiver)
-      and refunds.fee_cents(result.returns) == @fee_cents(before_waiver, order.account)
   }
 
   claim if succeeds {
@@ -167,7 +167,7 @@ pub fn Dealer.quote(self, order: Order) -> Ticket
   lines = @price_lines(resolution.items, account)
 
   // Returns go first, and cores get only the deposits that they leave, so none is refunded twice.
-  returned = @take_returns(order, is_free: account?.free_returns == true)
+  returned = refunds.take_back(order.returns, order.open_deposits, @fee_for(account))
   @check_costs(resolution.items)
   cores =
     deposits.settle(@catalog, @all_deposits(returned.open_deposits, resolution.items), order.cores)
@@ -177,7 +177,7 @@ pub fn Dealer.quote(self, order: Order) -> Ticket
   tax = @tax_for(account, parts, order.freight)
   core_charges = deposits.total_value(@deposits_on(resolution.items))
   core_credits = deposits.total_value(cores.credits.map(credit => credit.cancels))
-  prove (account?.free_returns == true) == @has_free_returns(order.account)
+  prove @fee_for(account) == @fee_rate(order.account)
   prove (account?.tax_exempt == true) == @is_exempt(order.account)
   prove @tax.cents_on(parts.units, 0) <= @tax.cents_on(parts.units, order.freight)
   prove core_credits.units == deposits.refund_in_cents(cores.credits)
@@ -263,36 +263,8 @@ fn Dealer.price_line(self, item: Item, account: read Account?) -> Line {
   }
 }
 
-fn Dealer.take_returns(self, order: Order, is_free: Bool) -> refunds.Outcome {
-  claim succeeds == (@take_back(order) returns _)
-  claim if fails BadReturn(mistake) { mistake.is_in(order.returns) }
-  claim if succeeds {
-    refunds.are_refunds_for(
-      result.refunds,
-      order.returns,
-      if is_free { 0 } else { @return_terms.restocking_fee },
-    )
-      and refunds.accounts_for_deposits(result.refunds, result.open_deposits, order.open_deposits)
-      and refunds.deposit_cents(result.refunds) + deposits.value_in_cents(result.open_deposits)
-        == deposits.value_in_cents(order.open_deposits)
-  }
-
-  claim if succeeds {
-    full = @take_back(order)
-    result.open_deposits == full.open_deposits
-      and refunds.credit_cents(result.refunds) == refunds.credit_cents(full.refunds)
-      and refunds.fee_cents(result.refunds)
-        == if is_free { 0 } else { refunds.fee_cents(full.refunds) }
-  }
-
-  outcome = @take_back(order)
-  if not is_free { return outcome }
-  refunds.Outcome { ..outcome, refunds: refunds.without_fees(outcome.refunds) }
-}
-
-// The order's returns, before any fee is waived.
-fn Dealer.take_back(self, order: Order) -> refunds.Outcome {
-  refunds.take_back(order.returns, order.open_deposits, @return_terms.restocking_fee)
+fn Dealer.fee_for(self, account: read Account?) -> FeeRate {
+  if account?.free_returns == true { 0 } else { @return_terms.restocking_fee }
 }
 
 fn Dealer.receipt_lines(self, lines: [Line]) -> List<ReceiptLine> {

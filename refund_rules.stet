@@ -1,4 +1,4 @@
-// The terms that the claims about returns use, and the rule about split returns.
+// The terms that the claims about returns use, and the rules about fees and split returns.
 part of refunds
 
 spec fn units_asked(items: [ReturnItem], part: PartNumber) -> Int {
@@ -182,6 +182,19 @@ pub spec fn deposit_cents(refunds: [Refund]) -> Int {
 }
 
 pub spec fn fee_cents(refunds: [Refund]) -> Int { refunds.sum(given => given.restocking_fee.units) }
+
+// The fee changes neither whether returns are accepted, nor what they pay back, nor the deposits
+// that stay open.
+pub proof fn fee_changes_nothing_else(requests: [Return], open_deposits: [Deposit], fee: FeeRate) {
+  claim (take_back(requests, open_deposits, fee) returns _)
+    == (take_back(requests, open_deposits, 0) returns _)
+  claim if take_back(requests, open_deposits, fee) returns charged
+      and take_back(requests, open_deposits, 0) returns waived {
+    waived.open_deposits == charged.open_deposits
+      and credit_cents(waived.refunds) == credit_cents(charged.refunds)
+      and fee_cents(waived.refunds) == 0
+  }
+}
 
 // The receipt to bring after these refunds.
 spec fn latest_receipt(first: Receipt, refunds: [Refund]) -> Receipt {

@@ -57,7 +57,7 @@ table explanation(reason: Reason) -> Str {
   :too_many       => "has more units coming back than the receipt has"
 }
 
-// Refunds each return in turn. They share the open deposits, so none is refunded twice.
+// Refunds each return in turn, and charges its restocking fee.
 pub fn take_back(requests: [Return], open_deposits: [Deposit], fee: FeeRate) -> Outcome
     fails BadReturn | TooLarge {
   claim if can_take_back(requests, open_deposits) { succeeds }
@@ -76,13 +76,47 @@ pub fn take_back(requests: [Return], open_deposits: [Deposit], fee: FeeRate) -> 
     succeeds and result.refunds.is_empty() and result.open_deposits == open_deposits
   }
 
+  // The fee comes last, so that waiving it can't change a refusal or anything that's paid back.
+  claim succeeds == (refund_in_full(requests, open_deposits) returns _)
+  claim if succeeds and refund_in_full(requests, open_deposits) returns full {
+    result.open_deposits == full.open_deposits
+      and credit_cents(result.refunds) == credit_cents(full.refunds)
+  }
+
+  var outcome = refund_in_full(requests, open_deposits)
+  charge_fees(edit outcome.refunds, fee)
+  outcome
+}
+
+fn charge_fees(edit refunds: [Refund], fee: FeeRate) {
+  proved require every given in refunds {
+    given.returned_parts.units == given.lines.sum(line => line.amount.units)
+  }
+
+  claim never panics
+  claim succeeds
+  claim every at, given in refunds {
+    given.has_fee(fee)
+      and given == Refund { ..(old refunds)[at], restocking_fee: given.restocking_fee }
+  }
+
+  for edit given in refunds {
+    restocked = amounts.total(given.lines, line => if line.defective { 0 } else { line.amount })
+    given.restocking_fee = amounts.percent_of(restocked, fee)
+  }
+}
+
+// The returns share the open deposits, so none is refunded twice.
+fn refund_in_full(requests: [Return], open_deposits: [Deposit]) -> Outcome {
+  claim if succeeds { are_refunds_for(result.refunds, requests, fee: 0) }
+
   // Most orders have no returns, and a ledger would double the time for one with many deposits.
   if requests.is_empty() { return Outcome { refunds: [], open_deposits } }
 
   var ledger = Ledger(open_deposits), refunds = List<Refund>()
   for at, request in requests {
     invariant refunds.size == at and every done, given in refunds {
-      requests[done].is_allowed() and given.answers(requests[done]) and given.has_fee(fee)
+      requests[done].is_allowed() and given.answers(requests[done]) and given.has_fee(0)
     }
 
     invariant deposit_cents(refunds) + ledger.open_cents() == value_in_cents(open_deposits)
@@ -94,7 +128,7 @@ pub fn take_back(requests: [Return], open_deposits: [Deposit], fee: FeeRate) -> 
       }
     }
 
-    refunds.push(refund(request, at + 1, fee, edit ledger))
+    refunds.push(refund(request, at + 1, edit ledger))
   }
 
   remaining = ledger.remaining()
@@ -102,11 +136,7 @@ pub fn take_back(requests: [Return], open_deposits: [Deposit], fee: FeeRate) -> 
   Outcome { refunds, open_deposits: remaining }
 }
 
-pub fn without_fees(refunds: [Refund]) -> List<Refund> {
-  refunds.map(given => Refund { ..given, restocking_fee: 0 })
-}
-
-fn refund(request: Return, number: Int, fee: FeeRate, edit ledger: Ledger) -> Refund {
+fn refund(request: Return, number: Int, edit ledger: Ledger) -> Refund {
   claim if fails BadReturn(mistake) {
     mistake.number == number and request.has_mistake(mistake.part, mistake.reason)
   }
@@ -116,7 +146,7 @@ fn refund(request: Return, number: Int, fee: FeeRate, edit ledger: Ledger) -> Re
   }
 
   claim if succeeds {
-    request.is_allowed() and result.answers(request) and result.has_fee(fee)
+    request.is_allowed() and result.answers(request) and result.has_fee(0)
   }
 
   claim if succeeds { were_canceled(result.lines, old ledger, ledger) }
@@ -126,12 +156,11 @@ fn refund(request: Return, number: Int, fee: FeeRate, edit ledger: Ledger) -> Re
   (lines, lines_left) = take_items(request, number, edit ledger)
   parts = amounts.total(lines, line => line.amount)
   tax = tax_share(receipt.tax, parts, value)
-  restocked = amounts.total(lines, line => if line.defective { 0 } else { line.amount })
   Refund {
     returned_parts: parts,
     returned_tax: tax,
     returned_deposits: amounts.total(lines, line => line.deposit_amount),
-    restocking_fee: amounts.percent_of(restocked, fee),
+    restocking_fee: 0,
     lines,
     receipt: Receipt { lines: lines_left, tax: receipt.tax - tax },
   }

@@ -27,13 +27,8 @@ spec fn Dealer.has_free_returns(self, account: Text?) -> Bool {
   account is some(name) and @accounts.has(name) and @accounts[name].free_returns
 }
 
-spec fn Dealer.fee_rate(self, account: Text?) -> receipts.FeeRate {
+spec fn Dealer.fee_rate(self, account: Text?) -> FeeRate {
   if @has_free_returns(account) { 0 } else { @return_terms.restocking_fee }
-}
-
-// What an account pays of the fees on these refunds.
-spec fn Dealer.fee_cents(self, returned: [Refund], account: Text?) -> Int {
-  if @has_free_returns(account) { 0 } else { refunds.fee_cents(returned) }
 }
 
 spec fn Dealer.agreement_of(self, account: Text?) -> Agreement? {
@@ -176,14 +171,17 @@ spec fn Dealer.is_first_without_cost(self, number: PartNumber, items: [Item]) ->
 pub proof fn good_order_is_priced(dealer: Dealer, order: Order) {
   require dealer.serves(order.account), dealer.catalog.can_supply(order.items)
   require refunds.can_take_back(order.returns, order.open_deposits)
-  claim not dealer.take_back(order) fails
-  claim if dealer.quote(order) fails and dealer.take_back(order) returns returned {
+
+  spec fee = dealer.fee_rate(order.account)
+  claim not refunds.take_back(order.returns, order.open_deposits, fee) fails
+  claim if dealer.quote(order) fails
+      and refunds.take_back(order.returns, order.open_deposits, fee) returns returned {
     items = dealer.catalog.resolve(order.items).items
     not deposits.can_settle(dealer.all_deposits(returned.open_deposits, items), order.cores)
       or not dealer.has_costs(items)
       or not dealer.has_retail_prices(items)
       or dealer.charges_cents(items, order.account, order.freight)
-          + dealer.fee_cents(returned.refunds, order.account)
+          + refunds.fee_cents(returned.refunds)
         > Int.max_value()
       or deposits.value_in_cents(returned.open_deposits)
           + dealer.core_cents(items)
@@ -198,6 +196,7 @@ pub proof fn trade_is_never_turned_away(dealer: Dealer, order: Order) {
     not dealer.serves(order.account)
   }
 
+  refunds.fee_changes_nothing_else(order.returns, order.open_deposits, dealer.fee_rate(none))
   if dealer.catalog.resolve(order.items) returns resolution {
     trade_charges_are_no_more(dealer, resolution.items, order.account, order.freight)
   }
@@ -228,6 +227,8 @@ pub proof fn trade_never_pays_more(dealer: Dealer, order: Order) {
       }
     }
   }
+
+  refunds.fee_changes_nothing_else(order.returns, order.open_deposits, dealer.fee_rate(none))
 }
 
 // A walk-in customer who pays more than was advertised is always told why.
