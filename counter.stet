@@ -2,7 +2,7 @@
 
 pub module
 
-part dealer, dealer_rules, ticket, ticket_rules
+part dealer, dealer_rules, quote_laws, ticket, ticket_rules
 
 import json { Json }
 import ./amounts { Money, Percent, Price, Quantity, share_in_cents }
@@ -25,9 +25,81 @@ pub UnknownCost is Shown {
   fn text(self) -> Text { "{@part} has a cost of 0, so it can't be priced" }
 }
 
+// The claims here are promises about one ticket. Those that compare two are in quote_laws.stet.
 pub fn Dealer.quote(self, order: Order) -> Ticket
     fails UnknownAccount | catalog.Problem | BadReturn | UnknownCost | amounts.TooLarge {
   spec fee = @fee_rate(order.account)
+
+  // The lines are just what the order's numbers come to, and the substitutions show each step once.
+  claim if succeeds {
+    every number: PartNumber {
+      units_sold(result.lines, number) == @catalog.units_supplied(order.items, number)
+    }
+  }
+
+  claim if succeeds { has_one_line_per_part(result.lines) }
+  claim if succeeds { @catalog.explains(order.items, result.substitutions) }
+  claim if succeeds { catalog.are_in_chain_order(result.substitutions) }
+
+  // Each price is fair and as agreed, and nothing is given away.
+  claim if succeeds {
+    every line in result.lines {
+      @is_fair(line)
+        and @is_as_agreed(line, @agreement_of(order.account))
+        and line.price.charged > 0
+    }
+  }
+
+  // The ticket is this customer's, and adds up.
+  claim if succeeds { result.account == order.account }
+  claim if succeeds { result.adds_up() and result.totals.freight == order.freight }
+  claim if succeeds {
+    result.totals.tax.units == @tax_cents(order.account, result.totals.parts.units, order.freight)
+  }
+
+  // The receipt has what was charged, and each return is refunded by its own receipt.
+  claim if succeeds { @is_receipt_for(result.receipt.lines, result.lines) }
+  claim if succeeds {
+    result.receipt.tax.units == @tax_cents(order.account, result.totals.parts.units, freight: 0)
+  }
+
+  claim if succeeds { refunds.are_refunds_for(result.returns, order.returns, fee) }
+
+  // No core or deposit is lost, or counted twice.
+  claim if succeeds { result.cores.accounts_for_cores(order.cores) }
+  claim if succeeds {
+    left = refunds.take_back(order.returns, order.open_deposits, fee).open_deposits
+    items = @catalog.resolve(order.items).items
+    refunds.accounts_for_deposits(result.returns, left, order.open_deposits)
+      and result.cores.accounts_for_deposits(@all_deposits(left, items))
+  }
+
+  // A core cancels only a deposit that it fits, and isn't turned away while one stays open.
+  claim if succeeds { result.cores.credits_only_fits(@catalog) }
+  claim if succeeds { result.cores.misses_no_refund(@catalog) }
+
+  // The dealer never pays back more than was deposited.
+  claim if succeeds {
+    result.totals.core_credits.units + result.totals.returned_deposits.units
+      <= deposits.value_in_cents(order.open_deposits) + result.totals.core_charges.units
+  }
+
+  // A refusal names something that's in the order, and really is wrong.
+  claim if fails UnknownAccount { name } { order.account == name and not @accounts.has(name) }
+  claim if fails catalog.Problem.unknown_part(number) {
+    not @catalog.knows(number) and any item in order.items { item.part == number }
+  }
+
+  claim if fails BadReturn(mistake) { mistake.is_in(order.returns) }
+
+  // A cost is blamed only if the account, the numbers and the returns are good, and then it's the
+  // first by part number.
+  claim if fails UnknownCost { part } {
+    @serves(order.account)
+      and refunds.take_back(order.returns, order.open_deposits, fee) returns _
+      and @catalog.resolve(order.items) returns resolution
+      and @is_first_without_cost(part, resolution.items)
+  }
 
   // An order is refused only for its account, by one of these steps, for a cost of 0, or for too
   // large an amount.
@@ -48,120 +120,6 @@ pub fn Dealer.quote(self, order: Order) -> Ticket
       and deposits.refund_in_cents(cores.credits) + refunds.credit_cents(returned.refunds)
         <= Int.max_value())
 
-  // A refusal names something that's in the order, and really is unknown.
-  claim if fails UnknownAccount { name } { order.account == name and not @accounts.has(name) }
-  claim if fails catalog.Problem.unknown_part(number) {
-    not @catalog.knows(number) and any item in order.items { item.part == number }
-  }
-
-  claim if fails BadReturn(mistake) { mistake.is_in(order.returns) }
-
-  // A cost is blamed only if the account, the numbers and the returns are good, and then it's the
-  // first by part number.
-  claim if fails UnknownCost { part } {
-    @serves(order.account)
-      and refunds.take_back(order.returns, order.open_deposits, fee) returns _
-      and @catalog.resolve(order.items) returns resolution
-      and @is_first_without_cost(part, resolution.items)
-  }
-
-  // Nothing is given away.
-  claim if succeeds {
-    every line in result.lines { line.price.charged > 0 }
-  }
-
-  // The lines are fairly priced, and are just what the order's numbers come to.
-  claim if succeeds {
-    every line in result.lines { @is_fair(line) }
-  }
-
-  claim if succeeds {
-    every line in result.lines { @is_as_agreed(line, @agreement_of(order.account)) }
-  }
-
-  claim if succeeds {
-    every number: PartNumber {
-      units_sold(result.lines, number) == @catalog.units_supplied(order.items, number)
-    }
-  }
-
-  claim if succeeds { has_one_line_per_part(result.lines) }
-
-  // The substitutions show each step from the order to the lines, once.
-  claim if succeeds { @catalog.explains(order.items, result.substitutions) }
-  claim if succeeds { catalog.are_in_chain_order(result.substitutions) }
-
-  // The receipt has what was charged, and each return is refunded by its own receipt.
-  claim if succeeds { @is_receipt_for(result.receipt.lines, result.lines) }
-  claim if succeeds {
-    result.receipt.tax.units
-      == if @is_exempt(order.account) { 0 } else { @tax.cents_on(result.totals.parts.units, 0) }
-  }
-
-  claim if succeeds { refunds.are_refunds_for(result.returns, order.returns, fee) }
-
-  // No core or deposit is lost, or counted twice.
-  claim if succeeds {
-    refunds.accounts_for_deposits(
-      result.returns,
-      refunds.take_back(order.returns, order.open_deposits, fee).open_deposits,
-      order.open_deposits,
-    )
-  }
-
-  claim if succeeds { result.cores.accounts_for_cores(order.cores) }
-  claim if succeeds {
-    result.cores.accounts_for_deposits(
-      @all_deposits(
-        refunds.take_back(order.returns, order.open_deposits, fee).open_deposits,
-        @catalog.resolve(order.items).items,
-      )
-    )
-  }
-
-  // The dealer never pays back more than was deposited.
-  claim if succeeds {
-    result.totals.core_credits.units + result.totals.returned_deposits.units
-      <= deposits.value_in_cents(order.open_deposits) + result.totals.core_charges.units
-  }
-
-  claim if succeeds { result.cores.credits_only_fits(@catalog) }
-  claim if succeeds { result.cores.misses_no_refund(@catalog) }
-
-  claim if succeeds { result.account == order.account }
-  claim if succeeds { result.adds_up() and result.totals.freight == order.freight }
-
-  claim if succeeds {
-    result.totals.parts.units
-      == @parts_cents(@catalog.resolve(order.items).items, @agreement_of(order.account))
-  }
-
-  // An account can only lower the prices, and waive the tax and the fees.
-  claim if succeeds {
-    items = @catalog.resolve(order.items).items
-    result.cores == deposits.settle(
-      @catalog,
-      @all_deposits(
-        refunds.take_back(order.returns, order.open_deposits, fee).open_deposits,
-        items,
-      ),
-      order.cores,
-    ) and result.totals.core_charges.units == @core_cents(items)
-  }
-
-  claim if succeeds {
-    @is_within_retail(result.lines, @catalog.resolve(order.items).items, order.account is none)
-  }
-
-  claim if succeeds {
-    result.totals.tax.units
-      == if @is_exempt(order.account) {
-        0
-      } else {
-        @tax.cents_on(result.totals.parts.units, order.freight)
-      }
-  }
-
   account = @find_account(order.account)
   resolution = @catalog.resolve(order.items)
   lines = @price_lines(resolution.items, account)
@@ -173,17 +131,9 @@ pub fn Dealer.quote(self, order: Order) -> Ticket
     deposits.settle(@catalog, @all_deposits(returned.open_deposits, resolution.items), order.cores)
 
   parts = amounts.total(lines, line => line.amount)
-  prove parts.units == @parts_cents(resolution.items, @agreement_of(order.account))
   tax = @tax_for(account, parts, order.freight)
   core_charges = deposits.total_value(@deposits_on(resolution.items))
   core_credits = deposits.total_value(cores.credits.map(credit => credit.cancels))
-  prove @fee_for(account) == @fee_rate(order.account)
-  prove (account?.tax_exempt == true) == @is_exempt(order.account)
-  prove @tax.cents_on(parts.units, 0) <= @tax.cents_on(parts.units, order.freight)
-  prove core_credits.units == deposits.refund_in_cents(cores.credits)
-  prove parts.units + order.freight.units + tax.units + core_charges.units
-    == @charges_cents(resolution.items, order.account, order.freight)
-
   Ticket {
     account: order.account,
     substitutions: resolution.substitutions,
@@ -197,6 +147,12 @@ pub fn Dealer.quote(self, order: Order) -> Ticket
 
 // A misspelled account is refused, since treating it as retail would overcharge the customer.
 fn Dealer.find_account(self, name: Text?) -> read Account? {
+  claim if succeeds {
+    identical(result?.agreement, @agreement_of(name))
+      and (result?.tax_exempt == true) == @is_exempt(name)
+      and @fee_for(result) == @fee_rate(name)
+  }
+
   wanted = try name
   account = @accounts.get(wanted) else fail UnknownAccount { name: wanted }
   account
@@ -238,15 +194,8 @@ fn Dealer.price_lines(self, items: [Item], account: read Account?) -> List<Line>
     result.sum(line => line.core_charge.units * line.quantity) == @core_cents(items)
   }
 
-  claim if succeeds { @is_within_retail(result, items, account is none) }
-
   var lines = List<Line>()
-  for at, item in items {
-    invariant @is_within_retail(lines, items[..at], account is none)
-
-    lines.push(@price_line(item, account))
-  }
-
+  for item in items { lines.push(@price_line(item, account)) }
   lines
 }
 
