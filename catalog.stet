@@ -6,6 +6,7 @@ part catalog_rules
 
 import graph
 import ./amounts { Price, Quantity, TooLarge }
+import ./leftovers { Counted }
 
 pub type PartNumber = Text where not it.is_blank(), "can't be blank"
 
@@ -17,6 +18,11 @@ pub data Part {
 }
 
 pub data Item { part: PartNumber, quantity: Quantity = 1 }
+
+pub Item is Counted {
+  fn unit_count(self) -> Quantity { @quantity }
+  fn with_unit_count(self, count: Quantity) -> Item { Item { ..self, quantity: count } }
+}
 
 // What takes the place of one unit of an old number. Its items may be old numbers themselves.
 pub type Kit = List<Item> where not it.is_empty(), "needs at least one part"

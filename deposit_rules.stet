@@ -66,6 +66,39 @@ pub spec fn units_held(deposits: [Deposit], part: PartNumber, amount: Price) -> 
   deposits.sum(deposit => if deposit.is_for(part, amount) { deposit.quantity } else { 0 })
 }
 
+spec fn cores_in(cores: [Left<Item>], number: PartNumber) -> Int {
+  cores.sum(left => if left.entry.part == number { left.count } else { 0 })
+}
+
+internal spec fn units_in(deposits: [Left<Deposit>], part: PartNumber, amount: Price) -> Int {
+  claim result >= 0
+
+  deposits.sum(left => if left.entry.is_for(part, amount) { left.count } else { 0 })
+}
+
+internal spec fn cents_in(deposits: [Left<Deposit>]) -> Int {
+  deposits.sum(left => left.entry.amount.units * left.count)
+}
+
+proof fn no_core_is_dropped(cores: [Left<Item>]) {
+  claim every number: PartNumber {
+    quantity_of(rest_of(cores), number) == cores_in(cores, number)
+  }
+
+  if cores.size > 0 { no_core_is_dropped(cores[..cores.size - 1]) }
+}
+
+internal proof fn no_deposit_is_dropped(deposits: [Left<Deposit>]) {
+  claim value_in_cents(rest_of(deposits)) == cents_in(deposits)
+  claim every part: PartNumber {
+    every amount: Price {
+      units_held(rest_of(deposits), part, amount) == units_in(deposits, part, amount)
+    }
+  }
+
+  if deposits.size > 0 { no_deposit_is_dropped(deposits[..deposits.size - 1]) }
+}
+
 pub proof fn each_deposit_is_held(deposits: [Deposit]) {
   claim every deposit in deposits { units_held(deposits, deposit.part, deposit.amount) > 0 }
 

@@ -6,10 +6,16 @@ part deposit_rules
 
 import ./amounts { Count, Price, Quantity }
 import ./catalog { Catalog, Item, LatestNumbers, PartNumber, quantity_of }
+import ./leftovers { Counted, Left, rest_of }
 import ./matching { Fit, Pairing }
 
 // The core charges on some units of a part. `amount` is for each unit.
 pub data Deposit { part: PartNumber, quantity: Quantity = 1, amount: Price }
+
+pub Deposit is Counted {
+  fn unit_count(self) -> Quantity { @quantity }
+  fn with_unit_count(self, count: Quantity) -> Deposit { Deposit { ..self, quantity: count } }
+}
 
 // As many cores of this number were accepted as the deposit has units.
 pub data Credit { core: PartNumber, cancels: Deposit }
@@ -96,9 +102,6 @@ fn fits_of(catalog: Catalog, core: PartNumber, held: Set<PartNumber>) -> List<Fi
   catalog.numbers_from(core).intersection(held).keys().map(deposit => Fit { core, deposit })
 }
 
-// How much of an entry hasn't been paired off yet.
-type Left<T> { entry: T, count: Count }
-
 // Panics if the pairings use more of an entry than there is.
 fn apply(pairings: [Pairing], deposits: [Deposit], cores: [Item]) -> Settlement {
   claim result.accounts_for_cores(cores)
@@ -118,8 +121,8 @@ fn apply(pairings: [Pairing], deposits: [Deposit], cores: [Item]) -> Settlement 
   }
 
   var credits = List<Credit>()
-  var cores_left = cores.map(core => Left { entry: core, count: core.quantity })
-  var deposits_left = deposits.map(deposit => Left { entry: deposit, count: deposit.quantity })
+  var cores_left = leftovers.untouched(cores)
+  var deposits_left = leftovers.untouched(deposits)
   for pairing in pairings {
     invariant every number: PartNumber {
       cores_credited(credits, number) + cores_in(cores_left, number) == quantity_of(cores, number)
@@ -132,9 +135,7 @@ fn apply(pairings: [Pairing], deposits: [Deposit], cores: [Item]) -> Settlement 
       }
     }
 
-    invariant refund_in_cents(credits)
-        + deposits_left.sum(left => left.entry.amount.units * left.count)
-      == value_in_cents(deposits)
+    invariant refund_in_cents(credits) + cents_in(deposits_left) == value_in_cents(deposits)
 
     edit core = cores_left[pairing.core]
     edit deposit = deposits_left[pairing.deposit]
@@ -147,10 +148,12 @@ fn apply(pairings: [Pairing], deposits: [Deposit], cores: [Item]) -> Settlement 
     })
   }
 
+  proof no_core_is_dropped(cores_left)
+  proof no_deposit_is_dropped(deposits_left)
   Settlement {
     credits,
-    uncredited_cores: remaining_cores(cores_left),
-    open_deposits: remaining_deposits(deposits_left),
+    uncredited_cores: leftovers.remaining(cores_left),
+    open_deposits: leftovers.remaining(deposits_left),
   }
 }
 
@@ -163,47 +166,4 @@ fn Settlement.has_pair_left(self, fits: [Fit], latest: LatestNumbers) -> Bool {
   spare = Set.of(@uncredited_cores.map(core => core.part))
   open = Set.of(@open_deposits.map(deposit => latest.of(deposit.part)))
   fits.any(fit => spare.has(fit.core) and open.has(fit.deposit))
-}
-
-spec fn cores_in(cores: [Left<Item>], number: PartNumber) -> Int {
-  cores.sum(left => if left.entry.part == number { left.count } else { 0 })
-}
-
-spec fn units_in(deposits: [Left<Deposit>], part: PartNumber, amount: Price) -> Int {
-  deposits.sum(left => if left.entry.is_for(part, amount) { left.count } else { 0 })
-}
-
-fn remaining_cores(cores: [Left<Item>]) -> List<Item> {
-  claim every number: PartNumber { quantity_of(result, number) == cores_in(cores, number) }
-  claim every core in result {
-    any left in cores { left.count > 0 and left.entry.part == core.part }
-  }
-
-  var remaining = List<Item>()
-  for left in cores {
-    if left.count > 0 { remaining.push(Item { ..left.entry, quantity: left.count }) }
-  }
-
-  remaining
-}
-
-fn remaining_deposits(deposits: [Left<Deposit>]) -> List<Deposit> {
-  claim every part: PartNumber {
-    every amount: Price {
-      units_held(result, part, amount) == units_in(deposits, part, amount)
-    }
-  }
-
-  claim every deposit in result {
-    any left in deposits { left.count > 0 and left.entry.part == deposit.part }
-  }
-
-  var remaining = List<Deposit>()
-  for left in deposits {
-    if left.count > 0 {
-      remaining.push(Deposit { ..left.entry, quantity: left.count })
-    }
-  }
-
-  remaining
 }

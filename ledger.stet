@@ -2,7 +2,8 @@
 
 import ./amounts { Count, Price, Quantity }
 import ./catalog { PartNumber }
-import ./deposits { Deposit, unit_count, units_held, value_in_cents }
+import ./deposits { Deposit, cents_in, unit_count, units_held, units_in, value_in_cents }
+import ./leftovers { Left }
 
 // The deposits on a part that have this amount, or any amount if it's none.
 pub data Wanted { part: PartNumber, amount: Price? = none }
@@ -11,43 +12,32 @@ pub spec fn Wanted.includes(self, deposit: Deposit) -> Bool {
   @part == deposit.part and (@amount is none or @amount == deposit.amount)
 }
 
-// How many of a deposit's units are still open.
-type Entry { deposit: Deposit, open: Count }
-
 // The positions of the entries, earliest first, so that a return needn't search. An entry is in two
 // queues, and each drops it only on finding that it's used up.
 type Queues = Map<Wanted, Deque<Size>>
 
-pub type Ledger { entries: List<Entry>, queues: Queues }
+pub type Ledger { entries: List<Left<Deposit>>, queues: Queues }
   claim are_queues_for(@queues, @entries)
 
 // Each queue has all of the open entries that it should, and none of another part or amount.
-spec fn are_queues_for(queues: Queues, entries: [Entry]) -> Bool {
+spec fn are_queues_for(queues: Queues, entries: [Left<Deposit>]) -> Bool {
   (every wanted, queue in queues {
-    every at in queue.items() { at < entries.size and wanted.includes(entries[at].deposit) }
+    every at in queue.items() { at < entries.size and wanted.includes(entries[at].entry) }
   })
     and every wanted: Wanted {
-      every at, entry in entries {
-        if entry.open > 0 and wanted.includes(entry.deposit) {
+      every at, left in entries {
+        if left.count > 0 and wanted.includes(left.entry) {
           queues.has(wanted) and queues[wanted].items().has(at)
         }
       }
     }
 }
 
-spec fn units_in(entries: [Entry], part: PartNumber, amount: Price) -> Int {
-  claim result >= 0
-
-  entries.sum(entry => if entry.deposit.is_for(part, amount) { entry.open } else { 0 })
-}
-
 pub spec fn Ledger.open_units(self, part: PartNumber, amount: Price) -> Int {
   units_in(@entries, part, amount)
 }
 
-pub spec fn Ledger.open_cents(self) -> Int {
-  @entries.sum(entry => entry.deposit.amount.units * entry.open)
-}
+pub spec fn Ledger.open_cents(self) -> Int { cents_in(@entries) }
 
 pub spec fn Ledger.has_none(self, wanted: Wanted) -> Bool {
   every amount: Price {
@@ -73,7 +63,7 @@ pub fn Ledger.new(deposits: [Deposit]) -> Ledger {
     }
   }
 
-  entries = deposits.map(deposit => Entry { deposit, open: deposit.quantity })
+  entries = leftovers.untouched(deposits)
 
   var queues = Queues()
   for at, deposit in deposits {
@@ -114,12 +104,12 @@ fn Ledger.cancel_earliest(edit self, wanted: Wanted, units: Quantity) -> Deposit
   }
 
   edit queue = try @queues.get(wanted)
-  while queue.first() is some(at) and @entries[at].open == 0 { queue.pop_front() }
+  while queue.first() is some(at) and @entries[at].count == 0 { queue.pop_front() }
 
-  edit entry = @entries[try queue.first()]
-  quantity = min(entry.open, units)
-  entry.open -= quantity
-  Deposit { ..entry.deposit, quantity }
+  edit left = @entries[try queue.first()]
+  quantity = min(left.count, units)
+  left.count -= quantity
+  Deposit { ..left.entry, quantity }
 }
 
 // The deposits that are still open, in their first order.
@@ -131,18 +121,6 @@ pub fn Ledger.remaining(self) -> List<Deposit> {
     }
   }
 
-  var remaining = List<Deposit>()
-  for at, entry in @entries {
-    invariant every part: PartNumber {
-      every amount: Price {
-        units_held(remaining, part, amount) == units_in(@entries[..at], part, amount)
-      }
-    }
-
-    if entry.open > 0 {
-      remaining.push(Deposit { ..entry.deposit, quantity: entry.open })
-    }
-  }
-
-  remaining
+  proof deposits.no_deposit_is_dropped(@entries)
+  leftovers.remaining(@entries)
 }

@@ -5,6 +5,7 @@ pub module
 import json { Json }
 import ./amounts { Percent, Price, Quantity }
 import ./catalog { Part, PartNumber }
+import ./leftovers { Counted }
 
 pub type FeeRate = Percent where it <= 100, "can't be above 100"
 
@@ -24,6 +25,13 @@ pub data ReceiptLine {
   price: Price,        // This is what one unit was charged.
   core_charge: Price,  // This is for each unit.
   final_sale: Bool,
+}
+
+pub ReceiptLine is Counted {
+  fn unit_count(self) -> Quantity { @quantity }
+  fn with_unit_count(self, count: Quantity) -> ReceiptLine {
+    ReceiptLine { ..self, quantity: count }
+  }
 }
 
 // The tax leaves out any on freight, which is never refunded.

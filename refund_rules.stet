@@ -9,6 +9,21 @@ pub spec fn units_returned(lines: [ReturnedLine], part: PartNumber) -> Int {
   lines.sum(line => if line.part == part { line.quantity } else { 0 })
 }
 
+spec fn cents_left(lines: [Left<ReceiptLine>]) -> Int {
+  lines.sum(left => left.entry.price.units * left.count)
+}
+
+spec fn units_left(lines: [Left<ReceiptLine>], part: PartNumber) -> Int {
+  lines.sum(left => if left.entry.part == part { left.count } else { 0 })
+}
+
+proof fn no_line_is_dropped(lines: [Left<ReceiptLine>]) {
+  claim cents_on(rest_of(lines)) == cents_left(lines)
+  claim every part: PartNumber { units_on(rest_of(lines), part) == units_left(lines, part) }
+
+  if lines.size > 0 { no_line_is_dropped(lines[..lines.size - 1]) }
+}
+
 spec fn is_listed_twice(lines: [ReceiptLine], part: PartNumber) -> Bool {
   any at, line in lines {
     line.part == part and any earlier in 0..at { lines[earlier].part == part }

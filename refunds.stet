@@ -9,6 +9,7 @@ import ./amounts { Count, Price, Quantity, TooLarge, share_in_cents }
 import ./catalog { PartNumber }
 import ./deposits { Deposit, unit_count, units_held, value_in_cents }
 import ./ledger { Ledger, Wanted }
+import ./leftovers { Left, rest_of }
 import ./receipts { FeeRate, Receipt, ReceiptLine, cents_on, units_on }
 
 pub data ReturnItem { part: PartNumber, quantity: Quantity = 1, defective: Bool = false }
@@ -175,15 +176,6 @@ fn tax_share(tax: Price, returned: Price, value: Price) -> Price {
   tax.mul_div(returned.units, value.units, :half_up) else never
 }
 
-// How many of a line's units haven't come back yet.
-type Left { line: ReceiptLine, count: Count }
-
-spec fn cents_left(stock: [Left]) -> Int { stock.sum(left => left.line.price.units * left.count) }
-
-spec fn units_left(stock: [Left], part: PartNumber) -> Int {
-  stock.sum(left => if left.line.part == part { left.count } else { 0 })
-}
-
 // Returns the lines that came back, and those that stay on the receipt.
 fn take_items(
   request: Return,
@@ -206,13 +198,14 @@ fn take_items(
   positions = positions_by_part(request.receipt.lines, number)
 
   var returned = List<ReturnedLine>()
-  var stock = request.receipt.lines.map(line => Left { line, count: line.quantity })
+  var unreturned = leftovers.untouched(request.receipt.lines)
   for at, item in request.items {
     spec lines = request.receipt.lines
 
-    invariant stock.size == lines.size and every place, left in stock { left.line == lines[place] }
-    invariant every left in stock {
-      left.count + units_asked(request.items[..at], left.line.part) == left.line.quantity
+    invariant unreturned.size == lines.size
+      and every place, left in unreturned { left.entry == lines[place] }
+    invariant every left in unreturned {
+      left.count + units_asked(request.items[..at], left.entry.part) == left.entry.quantity
     }
 
     invariant every done in request.items[..at] {
@@ -220,30 +213,31 @@ fn take_items(
     }
 
     invariant are_lines_for(returned, request.items[..at], request.receipt)
-    invariant returned.sum(line => line.amount.units) + cents_left(stock) == cents_on(lines)
+    invariant returned.sum(line => line.amount.units) + cents_left(unreturned) == cents_on(lines)
     invariant every part: PartNumber {
       units_returned(returned, part) == units_asked(request.items[..at], part)
     }
 
     invariant every part: PartNumber {
-      units_returned(returned, part) + units_left(stock, part) == units_on(lines, part)
+      units_returned(returned, part) + units_left(unreturned, part) == units_on(lines, part)
     }
 
     invariant were_canceled(returned, old ledger, ledger)
 
     part = item.part
     position = positions.get(part) else fail BadReturn { number, part, reason: :not_on_receipt }
-    edit left = stock[position]
-    if left.line.final_sale and not item.defective {
+    edit left = unreturned[position]
+    if left.entry.final_sale and not item.defective {
       fail BadReturn { number, part, reason: :final_sale }
     }
 
     if item.quantity > left.count { fail BadReturn { number, part, reason: :too_many } }
     left.count -= item.quantity
-    returned.push(returned_line(item, left.line, edit ledger))
+    returned.push(returned_line(item, left.entry, edit ledger))
   }
 
-  (returned, remaining_lines(stock))
+  proof no_line_is_dropped(unreturned)
+  (returned, leftovers.remaining(unreturned))
 }
 
 fn positions_by_part(lines: [ReceiptLine], number: Int) -> Map<PartNumber, Size> {
@@ -306,21 +300,4 @@ fn returned_line(item: ReturnItem, sold: ReceiptLine, edit ledger: Ledger) -> Re
     deposit_amount: deposits.total_value(equal + others),
     other_deposits: others,
   }
-}
-
-fn remaining_lines(stock: [Left]) -> List<ReceiptLine> {
-  claim cents_on(result) == cents_left(stock)
-  claim every part: PartNumber { units_on(result, part) == units_left(stock, part) }
-  claim every line in result {
-    any left in stock { line == ReceiptLine { ..left.line, quantity: line.quantity } }
-  }
-
-  var lines = List<ReceiptLine>()
-  for left in stock {
-    if left.count > 0 {
-      lines.push(ReceiptLine { ..left.line, quantity: left.count })
-    }
-  }
-
-  lines
 }
