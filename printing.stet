@@ -4,7 +4,7 @@ pub module
 
 import printf
 import unicode
-import ./amounts { Money, Price, Quantity }
+import ./amounts { Money, Price }
 import ./catalog { Item, Substitution }
 import ./counter { Line, Ticket, Totals }
 import ./deposits { Credit, Deposit }
@@ -121,17 +121,13 @@ fn returned_row(line: ReturnedLine) -> Row {
   row
 }
 
-// There's a row for each amount that was refunded, starting with the line's own core charge.
+// Deposits of the same amount share a row.
 fn returned_deposit_rows(line: ReturnedLine) -> List<Row> {
-  var units: Map<Price, Int> = Map.of_pairs([(line.core_charge, line.deposits_refunded)])
-  for other in line.other_deposits {
-    units[line.core_charge] -= other.quantity
-    units.get_or_insert(other.amount, 0) += other.quantity
-  }
+  var units = Map<Price, Int>()
+  for deposit in line.deposits { units.get_or_insert(deposit.amount, 0) += deposit.quantity }
 
-  units.filter_map((amount, count) => {
-    deposit = Deposit { part: line.part, quantity: try Quantity.of(count), amount }
-    deposit_row(deposit, "Deposit refunded", sign: -1)
+  units.map((amount, quantity) => {
+    deposit_row(Deposit { part: line.part, quantity, amount }, "Deposit refunded", sign: -1)
   })
 }
 

@@ -72,17 +72,14 @@ spec fn ReturnedLine.is_for(self, item: ReturnItem, sold: ReceiptLine) -> Bool {
     and @price == sold.price
     and @amount.units == sold.price.units * item.quantity
     and @core_charge == sold.core_charge
-    and @deposits_refunded + @no_open_deposit
+    and unit_count(@deposits) + @no_open_deposit
       == (if sold.core_charge > 0 { item.quantity } else { 0 })
-    and @equal_deposits() >= 0
-    and (every other in @other_deposits { other.part == @part and other.amount != @core_charge })
-    and @deposit_amount.units
-      == sold.core_charge.units * @equal_deposits() + value_in_cents(@other_deposits)
+    and (every deposit in @deposits { deposit.part == @part })
+    and @deposit_amount.units == value_in_cents(@deposits)
 }
 
-// How many of the deposits that were refunded are for the line's own core charge.
-spec fn ReturnedLine.equal_deposits(self) -> Int {
-  @deposits_refunded - unit_count(@other_deposits)
+spec fn ReturnedLine.took_only_own_amount(self) -> Bool {
+  every deposit in @deposits { deposit.amount == @core_charge }
 }
 
 spec fn are_lines_for(lines: [ReturnedLine], items: [ReturnItem], receipt: Receipt) -> Bool {
@@ -132,12 +129,7 @@ pub spec fn are_refunds_for(refunds: [Refund], requests: [Return], fee: FeeRate)
 }
 
 spec fn deposits_in(lines: [ReturnedLine], part: PartNumber, amount: Price) -> Int {
-  lines.sum(line => line.deposits_for(part, amount))
-}
-
-spec fn ReturnedLine.deposits_for(self, part: PartNumber, amount: Price) -> Int {
-  (if @part == part and @core_charge == amount { @equal_deposits() } else { 0 })
-    + units_held(@other_deposits, part, amount)
+  lines.sum(line => units_held(line.deposits, part, amount))
 }
 
 // How many deposits with this part and amount were refunded for returned parts.
@@ -150,7 +142,7 @@ pub spec fn deposits_refunded(refunds: [Refund], part: PartNumber, amount: Price
 spec fn misses_no_deposit(lines: [ReturnedLine], ledger: Ledger) -> Bool {
   every line in lines {
     (line.no_open_deposit == 0 or ledger.has_none(Wanted { part: line.part }))
-      and (line.other_deposits.is_empty() or ledger.open_units(line.part, line.core_charge) == 0)
+      and (line.took_only_own_amount() or ledger.open_units(line.part, line.core_charge) == 0)
   }
 }
 
@@ -180,7 +172,7 @@ pub spec fn accounts_for_deposits(refunds: [Refund], left: [Deposit], before: [D
     and every given in refunds {
       every line in given.lines {
         (line.no_open_deposit == 0 or every open in left { open.part != line.part })
-          and (line.other_deposits.is_empty() or units_held(left, line.part, line.core_charge) == 0)
+          and (line.took_only_own_amount() or units_held(left, line.part, line.core_charge) == 0)
       }
     }
 }

@@ -2,7 +2,7 @@
 
 pub module
 
-part refund_rules
+part refund_json, refund_rules
 
 import json { Json }
 import ./amounts { Count, Price, Quantity, TooLarge, share_in_cents }
@@ -22,14 +22,12 @@ pub data ReturnedLine {
   price: Price,
   amount: Price,       // This is for all of the units, without their core charges.
   core_charge: Price,  // This is for each unit.
-  // Each unit with a core charge is counted in one of these two.
-  deposits_refunded: Count,
+  // Each unit with a core charge refunded one of these deposits, or found none open. Those for the
+  // core charge itself come first, as one entry, and then the others as they were canceled.
+  deposits: List<Deposit>,
   no_open_deposit: Count,
-  deposit_amount: Price,               // This is for all of the deposits that were refunded.
-  other_deposits: List<Deposit> = [],  // Those of them whose amount isn't the core charge.
+  deposit_amount: Price,  // This is for all of the deposits.
 }
-
-pub ReturnedLine is Json { omits_defaults = true }
 
 pub data Refund {
   lines: List<ReturnedLine>,  // There's one for each of the return's items.
@@ -281,12 +279,17 @@ fn returned_line(item: ReturnItem, sold: ReceiptLine, edit ledger: Ledger) -> Re
   claim if succeeds { were_canceled([result], old ledger, ledger) }
 
   charged = if sold.core_charge > 0 { item.quantity } else { 0 }
-  equal = ledger.cancel(Wanted { part: item.part, amount: sold.core_charge }, charged)
-  unmatched = charged - equal.sum(deposit => deposit.quantity)
-  others = ledger.cancel(Wanted { part: item.part }, unmatched)
-  missing = unmatched - others.sum(deposit => deposit.quantity)
-  proof deposits.equal_deposits_add_up(equal, item.part, sold.core_charge)
-  proof deposits.each_deposit_is_held(others)
+  var refunded = ledger.cancel(Wanted { part: item.part, amount: sold.core_charge }, charged)
+  matched = refunded.sum(deposit => deposit.quantity)
+  proof deposits.equal_deposits_add_up(refunded, item.part, sold.core_charge)
+
+  // The JSON only counts these, so a line with several entries wouldn't read back the same.
+  if refunded.size > 1 { refunded = [Deposit { ..refunded[0], quantity: matched }] }
+  if matched < charged {
+    others = ledger.cancel(Wanted { part: item.part }, charged - matched)
+    proof deposits.each_deposit_is_held(others)
+    refunded.append(others)
+  }
 
   ReturnedLine {
     part: item.part,
@@ -295,9 +298,8 @@ fn returned_line(item: ReturnItem, sold: ReceiptLine, edit ledger: Ledger) -> Re
     price: sold.price,
     amount: amounts.multiply(sold.price, item.quantity),
     core_charge: sold.core_charge,
-    deposits_refunded: charged - missing,
-    no_open_deposit: missing,
-    deposit_amount: deposits.total_value(equal + others),
-    other_deposits: others,
+    no_open_deposit: charged - refunded.sum(deposit => deposit.quantity),
+    deposit_amount: deposits.total_value(refunded),
+    deposits: refunded,
   }
 }

@@ -20,10 +20,9 @@ test "a return refunds the price, its share of the tax and the deposits that are
         price: 100,
         amount: 200,
         core_charge: 40,
-        deposits_refunded: 2,
+        deposits: [open[1], open[0]],
         no_open_deposit: 0,
         deposit_amount: 75,
-        other_deposits: [open[0]],
       },
     ],
     returned_parts: 200,
@@ -35,6 +34,17 @@ test "a return refunds the price, its share of the tax and the deposits that are
       tax: 16,
     },
   }
+}
+
+test "a line's JSON counts all of its deposits, lists those of another amount, and reads back" {
+  open = [deposit("PUMP", 40), deposit("PUMP", 35), deposit("PUMP", 40)]
+  line = refund_of(pumps_and_seals(), [back("PUMP", 3)], open).lines[0]
+  written = `{"part":"PUMP","quantity":3,"defective":false,"price":100.00,"amount":300.00,`
+    + `"core_charge":40.00,"deposits_refunded":3,"no_open_deposit":0,"deposit_amount":115.00,`
+    + `"other_deposits":[{"part":"PUMP","quantity":1,"amount":35.00}]}`
+
+  expect json.encode(line) == written and json.decode_strict<ReturnedLine>(written) == line
+  expect json.try_decode<ReturnedLine>(written.replace(`refunded":3`, `refunded":0`)) is none
 }
 
 test "only the units that aren't defective pay the fee, and an emptied line is gone" {
@@ -219,6 +229,7 @@ test "split returns match a model, and come to exactly the first receipt" (
       given.restocking_fee,
     ].map(amount => amount.units) == expected
     expect Model(given.receipt, outcome.open_deposits) == model
+    expect json.decode_strict<List<ReturnedLine>>(json.encode(given.lines)) == given.lines
 
     parts_back += given.returned_parts
     tax_back += given.returned_tax
