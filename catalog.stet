@@ -152,37 +152,51 @@ pub fn Catalog.numbers_from(self, start: PartNumber) -> Set<PartNumber> {
   })
 }
 
-// The latest number for some of those that were replaced one for one.
-pub data LatestNumbers { latest: Map<PartNumber, PartNumber> }
-
-pub fn LatestNumbers.of(self, number: PartNumber) -> PartNumber { @latest.get(number) else number }
-
-// Finds the latest number for each of these. A chain that several share is followed only once.
-pub fn Catalog.latest_numbers(self, starts: [PartNumber]) -> LatestNumbers {
-  claim every start in starts { result.of(start) == @latest_number(start) }
-
-  var latest = Map<PartNumber, PartNumber>()
-  for at, start in starts {
-    invariant every known, last in latest { last == @latest_number(known) }
-    invariant every done in starts[..at] { latest.has(done) or @latest_number(done) == done }
-
-    var passed = List<PartNumber>(), number = copy start
-    while not latest.has(number) and @sole_replacement(number) is some(next) {
-      invariant every earlier in passed { @latest_number(earlier) == @latest_number(number) }
-      invariant number == start or passed.has(start)
-
-      passed.push(number)
-      number = next
-    }
-
-    last = copy (latest.get(number) else number)
-    for earlier in passed { latest[earlier] = last }
-
-    // A number that wasn't replaced one for one is its own latest, and needs no entry.
-    prove latest.has(start) or @latest_number(start) == start
+// The same items in the same order, each under what its number has become by being replaced one for
+// one. A number that wasn't, or is unknown, stays as it is.
+pub fn Catalog.under_latest_numbers(self, take items: List<Item>) -> List<Item> {
+  claim result.size == (old items).size and every at, item in result {
+    item == Item { ..(old items)[at], part: @latest_number((old items)[at].part) }
   }
 
-  LatestNumbers { latest }
+  var followed = Map<PartNumber, PartNumber>(), renumbered = take items
+  for at, edit item in renumbered {
+    invariant @are_latest(followed)
+
+    @follow_to_latest(edit item.part, edit followed)
+  }
+
+  renumbered
+}
+
+// Changes a number to its latest one. `followed` has the latest number of each that was passed so
+// far, so that a chain that several share is followed only once.
+fn Catalog.follow_to_latest(
+  self,
+  edit number: PartNumber,
+  edit followed: Map<PartNumber, PartNumber>,
+) {
+  proved require @are_latest(followed)
+  claim number == @latest_number(old number) and @are_latest(followed)
+
+  var passed = List<PartNumber>()
+  while @sole_replacement(number) is some(next) {
+    invariant @latest_number(number) == @latest_number(old number)
+    invariant every earlier in passed { @latest_number(earlier) == @latest_number(number) }
+
+    if followed.get(number) is some(latest) {
+      number = latest
+      break
+    }
+
+    passed.push(replace(edit number, next))
+  }
+
+  for earlier in take passed { followed[earlier] = number }
+}
+
+spec fn Catalog.are_latest(self, followed: Map<PartNumber, PartNumber>) -> Bool {
+  every number, latest in followed { latest == @latest_number(number) }
 }
 
 // What replaced this number one for one, if anything did.

@@ -99,6 +99,12 @@ test "a number that 2^60 chains lead to is followed once" {
   expect resolution.items == [item("A", 1 << 60)] and resolution.substitutions.size == 181
 }
 
+test "only a number that was replaced one for one has another latest number" {
+  catalog = catalog_with([("W", [item("X")]), ("X", [item("Y")]), ("Y", [item("A", 2)])])
+  expect catalog.under_latest_numbers([item("X", 3), item("W"), item("Y"), item("A"), item("GONE")])
+    == [item("Y", 3), item("Y"), item("Y"), item("A"), item("GONE")]
+}
+
 // With so few numbers, generated chains often meet or loop.
 const numbers: List<PartNumber> = ["A", "B", "C", "X", "Y", "Z"]
 

@@ -80,6 +80,28 @@ internal spec fn cents_in(deposits: [Left<Deposit>]) -> Int {
   deposits.sum(left => left.entry.amount.units * left.count)
 }
 
+// The entries are the same, less just the cores that these credits accept.
+spec fn uses_cores(credits: [Credit], before: [Left<Item>], after: [Left<Item>]) -> Bool {
+  after.size == before.size
+    and (every at, left in after { left.entry == before[at].entry })
+    and every number: PartNumber {
+      cores_credited(credits, number) + cores_in(after, number) == cores_in(before, number)
+    }
+}
+
+// The entries are the same, less just the deposits that these credits cancel.
+spec fn uses_deposits(credits: [Credit], before: [Left<Deposit>], after: [Left<Deposit>]) -> Bool {
+  after.size == before.size
+    and (every at, left in after { left.entry == before[at].entry })
+    and refund_in_cents(credits) + cents_in(after) == cents_in(before)
+    and every part: PartNumber {
+      every amount: Price {
+        units_refunded(credits, part, amount) + units_in(after, part, amount)
+          == units_in(before, part, amount)
+      }
+    }
+}
+
 proof fn no_core_is_dropped(cores: [Left<Item>]) {
   claim every number: PartNumber {
     quantity_of(rest_of(cores), number) == cores_in(cores, number)
@@ -129,5 +151,30 @@ pub spec fn can_settle(deposits: [Deposit], cores: [Item]) -> Bool {
 }
 
 spec fn number_pairs(deposits: [Deposit], cores: [Item]) -> Int {
-  Set.of(cores.map(core => core.part)).size * Set.of(deposits.map(deposit => deposit.part)).size
+  Set.of(cores.map(core => core.part)).size
+    * SpecSet.of(deposits.map(deposit => deposit.part)).size()
+}
+
+// Each number has one latest number, so there are no more of those for a core to fit.
+proof fn renumbering_adds_no_pair(
+  catalog: Catalog,
+  deposits: [Deposit],
+  renumbered: [Item],
+  cores: [Item],
+) {
+  require every item in renumbered {
+    any deposit in deposits { item.part == catalog.latest_number(deposit.part) }
+  }
+
+  spec latest_numbers = Set.of(renumbered.map(item => item.part))
+  claim Set.of(cores.map(core => core.part)).size * latest_numbers.size
+    <= number_pairs(deposits, cores)
+
+  numbers = SpecSet.of(deposits.map(deposit => deposit.part))
+  pigeonhole(
+    latest_numbers.keys(),
+    latest => latest,
+    numbers.keys().map(number => catalog.latest_number(number)),
+  )
+  prove latest_numbers.size <= numbers.size()
 }

@@ -5,7 +5,7 @@ pub module
 part deposit_rules
 
 import ./amounts { Count, Price, Quantity }
-import ./catalog { Catalog, Item, LatestNumbers, PartNumber, quantity_of }
+import ./catalog { Catalog, Item, PartNumber, quantity_of }
 import ./leftovers { Counted, Left, rest_of }
 import ./matching { Fit, Pairing }
 
@@ -47,105 +47,46 @@ pub fn settle(catalog: Catalog, deposits: [Deposit], cores: [Item]) -> Settlemen
   claim if succeeds { result.credits_only_fits(catalog) }
   claim if succeeds { result.misses_no_refund(catalog) }
 
-  // A deposit is paired under its latest number, but keeps its own in the settlement.
-  numbers = Set.of(deposits.map(deposit => deposit.part)).keys()
-  latest = catalog.latest_numbers(numbers)
-  fits = find_fits(catalog, Set.of(numbers.map(number => latest.of(number))), cores)
-
   largest_first = deposits.sorted_by(deposit => -deposit.amount.units)
-  held =
-    largest_first.map(deposit => Item { part: latest.of(deposit.part), quantity: deposit.quantity })
-  settlement = apply(matching.pair_off(cores, held, fits), largest_first, cores)
-  prove every open in settlement.open_deposits {
-    numbers.has(open.part) and latest.of(open.part) == catalog.latest_number(open.part)
+
+  // A deposit is paired under its latest number, but keeps its own in the settlement. It has the
+  // same position in both lists.
+  renumbered = catalog.under_latest_numbers(largest_first.map(deposit => Item {
+    part: deposit.part,
+    quantity: deposit.quantity,
+  }))
+
+  prove every at, item in renumbered { item.part == catalog.latest_number(largest_first[at].part) }
+  fits = find_fits(catalog, cores, renumbered)
+  proof renumbering_adds_no_pair(catalog, deposits, renumbered, cores)
+  pairings = matching.pair_off(cores, renumbered, fits)
+
+  var cores_left = leftovers.untouched(cores), deposits_left = leftovers.untouched(largest_first)
+  prove every part: PartNumber {
+    every amount: Price {
+      units_in(deposits_left, part, amount) == units_held(largest_first, part, amount)
+    }
   }
+
+  prove every part: PartNumber {
+    every amount: Price {
+      units_held(deposits, part, amount) == units_held(largest_first, part, amount)
+    }
+  }
+
+  credits = apply(pairings, edit cores_left, edit deposits_left)
 
   // Nothing is proved about how much the flow pairs off.
-  if settlement.has_pair_left(fits, latest) { panic("as many cores as possible are paired") }
-  settlement
-}
-
-// Lists which of the cores' numbers fit which of the deposits', once each.
-fn find_fits(catalog: Catalog, held: Set<PartNumber>, cores: [Item]) -> List<Fit> {
-  claim result.size <= Set.of(cores.map(core => core.part)).size * held.size
-  claim every fit in result { catalog.leads_to(fit.core, fit.deposit) }
-  claim every core in cores {
-    every deposit in held {
-      if catalog.leads_to(core.part, deposit) { result.has(Fit { core: core.part, deposit }) }
-    }
+  if has_pair_left(fits, cores_left, deposits_left, renumbered) {
+    panic("as many cores as possible are paired")
   }
 
-  returned = Set.of(cores.map(core => core.part)).keys()
-
-  var fits = List<Fit>()
-  for at, core in returned {
-    invariant fits.size <= at * held.size
-    invariant every done in returned[..at] {
-      every deposit in held {
-        if catalog.leads_to(done, deposit) { fits.has(Fit { core: done, deposit }) }
+  prove every core in cores_left {
+    every deposit in deposits_left {
+      if core.count > 0 and deposit.count > 0 {
+        not does_fit(catalog, core.entry.part, deposit.entry.part)
       }
     }
-
-    fits += fits_of(catalog, core, held)
-  }
-
-  fits
-}
-
-fn fits_of(catalog: Catalog, core: PartNumber, held: Set<PartNumber>) -> List<Fit> {
-  claim result.size <= held.size
-  claim every fit in result { catalog.leads_to(fit.core, fit.deposit) }
-  claim every deposit in held {
-    if catalog.leads_to(core, deposit) { result.has(Fit { core, deposit }) }
-  }
-
-  catalog.numbers_from(core).intersection(held).keys().map(deposit => Fit { core, deposit })
-}
-
-// Panics if the pairings use more of an entry than there is.
-fn apply(pairings: [Pairing], deposits: [Deposit], cores: [Item]) -> Settlement {
-  claim result.accounts_for_cores(cores)
-  claim result.accounts_for_deposits(deposits)
-  claim refund_in_cents(result.credits) <= value_in_cents(deposits)
-  claim result.credits.size == pairings.size and every at, credit in result.credits {
-    cores.get(pairings[at].core)?.part == credit.core
-      and deposits.get(pairings[at].deposit)?.part == credit.cancels.part
-  }
-
-  claim every spare in result.uncredited_cores {
-    any core in cores { core.part == spare.part }
-  }
-
-  claim every open in result.open_deposits {
-    any deposit in deposits { deposit.part == open.part }
-  }
-
-  var credits = List<Credit>()
-  var cores_left = leftovers.untouched(cores)
-  var deposits_left = leftovers.untouched(deposits)
-  for pairing in pairings {
-    invariant every number: PartNumber {
-      cores_credited(credits, number) + cores_in(cores_left, number) == quantity_of(cores, number)
-    }
-
-    invariant every part: PartNumber {
-      every amount: Price {
-        units_refunded(credits, part, amount) + units_in(deposits_left, part, amount)
-          == units_held(deposits, part, amount)
-      }
-    }
-
-    invariant refund_in_cents(credits) + cents_in(deposits_left) == value_in_cents(deposits)
-
-    edit core = cores_left[pairing.core]
-    edit deposit = deposits_left[pairing.deposit]
-    core.count = Count.of(core.count - pairing.quantity) else panic("a core is paired only once")
-    deposit.count =
-      Count.of(deposit.count - pairing.quantity) else panic("a deposit is paired only once")
-    credits.push(Credit {
-      core: core.entry.part,
-      cancels: Deposit { ..deposit.entry, quantity: pairing.quantity },
-    })
   }
 
   proof no_core_is_dropped(cores_left)
@@ -157,13 +98,102 @@ fn apply(pairings: [Pairing], deposits: [Deposit], cores: [Item]) -> Settlement 
   }
 }
 
-fn Settlement.has_pair_left(self, fits: [Fit], latest: LatestNumbers) -> Bool {
-  claim result == any fit in fits {
-    (any core in @uncredited_cores { core.part == fit.core })
-      and any deposit in @open_deposits { latest.of(deposit.part) == fit.deposit }
+// Lists which of the cores' numbers lead to which of the deposits' latest numbers, once each.
+fn find_fits(catalog: Catalog, cores: [Item], renumbered: [Item]) -> List<Fit> {
+  claim result.size
+    <= Set.of(cores.map(core => core.part)).size * Set.of(renumbered.map(item => item.part)).size
+  claim every fit in result { catalog.leads_to(fit.core, fit.latest) }
+  claim every core in cores {
+    every deposit in renumbered {
+      if catalog.leads_to(core.part, deposit.part) {
+        result.has(Fit { core: core.part, latest: deposit.part })
+      }
+    }
   }
 
-  spare = Set.of(@uncredited_cores.map(core => core.part))
-  open = Set.of(@open_deposits.map(deposit => latest.of(deposit.part)))
-  fits.any(fit => spare.has(fit.core) and open.has(fit.deposit))
+  core_numbers = Set.of(cores.map(core => core.part)).keys()
+  latest_numbers = Set.of(renumbered.map(item => item.part))
+
+  var fits = List<Fit>()
+  for at, core in core_numbers {
+    invariant fits.size <= at * latest_numbers.size
+    invariant every done in core_numbers[..at] {
+      every latest in latest_numbers {
+        if catalog.leads_to(done, latest) { fits.has(Fit { core: done, latest }) }
+      }
+    }
+
+    fits += fits_of(catalog, core, latest_numbers)
+  }
+
+  fits
+}
+
+fn fits_of(catalog: Catalog, core: PartNumber, latest_numbers: Set<PartNumber>) -> List<Fit> {
+  claim result.size <= latest_numbers.size
+  claim every fit in result { catalog.leads_to(fit.core, fit.latest) }
+  claim every latest in latest_numbers {
+    if catalog.leads_to(core, latest) { result.has(Fit { core, latest }) }
+  }
+
+  catalog.numbers_from(core).intersection(latest_numbers).keys().map(latest => Fit { core, latest })
+}
+
+fn has_pair_left(
+  fits: [Fit],
+  cores: [Left<Item>],
+  deposits: [Left<Deposit>],
+  renumbered: [Item],
+) -> Bool {
+  proved require renumbered.size == deposits.size
+  claim result == any fit in fits {
+    (any core in cores { core.count > 0 and core.entry.part == fit.core })
+      and any at, deposit in deposits { deposit.count > 0 and renumbered[at].part == fit.latest }
+  }
+
+  spare = Set.of(cores.filter_map(core => if core.count > 0 { core.entry.part } else { none }))
+
+  var open = Set<PartNumber>()
+  for at, deposit in deposits {
+    invariant every done in 0..at { deposits[done].count == 0 or open.has(renumbered[done].part) }
+    invariant every number in open {
+      any done in 0..at { deposits[done].count > 0 and renumbered[done].part == number }
+    }
+
+    if deposit.count > 0 { open.add(renumbered[at].part) }
+  }
+
+  fits.any(fit => spare.has(fit.core) and open.has(fit.latest))
+}
+
+// Makes a credit of each pairing, and counts its units off. Panics if the pairings use more of an
+// entry than there is.
+fn apply(
+  pairings: [Pairing],
+  edit cores: [Left<Item>],
+  edit deposits: [Left<Deposit>],
+) -> List<Credit> {
+  claim uses_cores(result, old cores, cores) and uses_deposits(result, old deposits, deposits)
+  claim result.size == pairings.size and every at, credit in result {
+    cores.get(pairings[at].core)?.entry.part == credit.core
+      and deposits.get(pairings[at].deposit)?.entry.part == credit.cancels.part
+  }
+
+  var credits = List<Credit>()
+  for pairing in pairings {
+    invariant uses_cores(credits, old cores, cores)
+    invariant uses_deposits(credits, old deposits, deposits)
+
+    edit core = cores[pairing.core]
+    edit deposit = deposits[pairing.deposit]
+    core.count = Count.of(core.count - pairing.quantity) else panic("a core is paired only once")
+    deposit.count =
+      Count.of(deposit.count - pairing.quantity) else panic("a deposit is paired only once")
+    credits.push(Credit {
+      core: core.entry.part,
+      cancels: Deposit { ..deposit.entry, quantity: pairing.quantity },
+    })
+  }
+
+  credits
 }

@@ -19,6 +19,11 @@ pub fn untouched<T: Counted + Copy>(entries: [T]) -> List<Left<T>> {
 // The entries that aren't used up, in order, each with just the units that are left.
 pub fn remaining<T: Counted + Copy>(entries: [Left<T>]) -> List<T> {
   claim identical(result, rest_of(entries))
+  claim every entry in result {
+    any left in entries {
+      left.count > 0 and identical(entry, left.entry.with_unit_count(left.count))
+    }
+  }
 
   var kept = List<T>()
   for left in entries {

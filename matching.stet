@@ -7,28 +7,29 @@ import graph
 import ./amounts { Quantity, TooLarge }
 import ./catalog { Item, PartNumber }
 
-// A core of one number may cancel a deposit on the other.
-pub data Fit { core: PartNumber, deposit: PartNumber }
+// A core of this number may cancel any deposit whose latest number is `latest`.
+pub data Fit { core: PartNumber, latest: PartNumber }
 
 // `core` and `deposit` are positions in their lists.
 pub data Pairing { core: Size, deposit: Size, quantity: Quantity }
 
 pub spec fn Pairing.is_allowed(self, cores: [Item], deposits: [Item], fits: [Fit]) -> Bool {
   @core < cores.size and @deposit < deposits.size and any fit in fits {
-    fit.core == cores[@core].part and fit.deposit == deposits[@deposit].part
+    fit.core == cores[@core].part and fit.latest == deposits[@deposit].part
   }
 }
 
 // Pairs as many as possible. Where there's a choice, it prefers the earlier entries of both lists.
-// Each fit has to be between numbers that are in those lists.
+// The deposits are given under their latest numbers, and each fit has to be between numbers that
+// are in those lists.
 pub fn pair_off(cores: [Item], deposits: [Item], fits: [Fit]) -> List<Pairing> {
   claim succeeds == has_room(cores, deposits, fits)
   claim if succeeds {
     every pairing in result { pairing.is_allowed(cores, deposits, fits) }
   }
 
-  var returned = Queues(cores), held = Queues(deposits)
-  counts = count_pairs(returned, held, fits)
+  var core_queues = Queues(cores), deposit_queues = Queues(deposits)
+  counts = count_pairs(core_queues, deposit_queues, fits)
 
   var pairings = List<Pairing>()
   for at, fit in fits {
@@ -36,12 +37,12 @@ pub fn pair_off(cores: [Item], deposits: [Item], fits: [Fit]) -> List<Pairing> {
 
     var left = Int(counts[at])
     while left > 0 {
-      core = returned.first(fit.core)
-      deposit = held.first(fit.deposit)
+      core = core_queues.first(fit.core)
+      deposit = deposit_queues.first(fit.latest)
       quantity = min(left, min(core.quantity, deposit.quantity))
       pairings.push(Pairing { core: core.at, deposit: deposit.at, quantity })
-      returned.remove(fit.core, quantity)
-      held.remove(fit.deposit, quantity)
+      core_queues.remove(fit.core, quantity)
+      deposit_queues.remove(fit.latest, quantity)
       left -= quantity
     }
   }
@@ -111,7 +112,7 @@ fn count_pairs(cores: Queues, deposits: Queues, fits: [Fit]) -> List<u32> {
 
   var edges = List<Edge>()
   for fit in fits {
-    to = first_deposit + deposits.first(fit.deposit).at
+    to = first_deposit + deposits.first(fit.latest).at
     edges.push(Edge { from: cores.first(fit.core).at, to, capacity: core_count })
   }
 

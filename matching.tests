@@ -1,6 +1,6 @@
 import ./samples { item }
 
-fn fit(core: PartNumber, deposit: PartNumber) -> Fit { Fit { core, deposit } }
+fn fit(core: PartNumber, latest: PartNumber) -> Fit { Fit { core, latest } }
 
 test "a core with a choice leaves the deposit that another one needs" {
   fits = [fit("X", "A"), fit("X", "B"), fit("A", "A")]
