@@ -7,7 +7,7 @@ import json { Json }
 import ./amounts { Price }
 import ./catalog { Catalog, Kit, Part, PartNumber }
 import ./counter { Account, Dealer, Order, Tax, Ticket, UnknownCategory, UnknownSpecial }
-import ./places
+import ./places { NamedMistake }
 import ./pricing { Policy }
 import ./receipts { FeeRate, ReturnTerms }
 
@@ -36,9 +36,8 @@ pub BadEntry is Shown {
 
 pub fn read_dealer(source: [u8]) -> Dealer
     fails BadEntry | json.Error | catalog.Problem | UnknownCategory | UnknownSpecial {
-  file = json.decode_strict<DealerFile>(source) catch e {
-    place = places.with_names(e, source) else fail places.with_bad_byte(e, source)
-    fail BadEntry { place, reason: "{e.reason}" }
+  file = places.decode<DealerFile>(source) catch NamedMistake(mistake) {
+    fail BadEntry { place: mistake.place, reason: "{mistake.error.reason}" }
   }
 
   terms = ReturnTerms {
@@ -57,9 +56,8 @@ pub fn read_dealer(source: [u8]) -> Dealer
 }
 
 pub fn read_order(source: [u8]) -> Order fails json.Error {
-  json.decode_strict<Order>(source) catch e {
-    place = places.with_names(e, source) else fail places.with_bad_byte(e, source)
-    fail e.with_logged_path("{place}")
+  places.decode<Order>(source) catch NamedMistake(mistake) {
+    fail mistake.error.with_logged_path("{mistake.place}")
   }
 }
 

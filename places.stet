@@ -1,16 +1,44 @@
-// Says where in a file a json.Error is. The error's own message has `*` for each name that comes
-// from the file. Its `path` won't do either, since that cuts a name at 100 bytes and keeps its
-// escapes, and its dots can't be told from those in a name.
+// Reads a file of JSON, and says where any mistake is. A json.Error does that by itself, except in
+// three cases:
+// - Half of a surrogate pair has its whole path hidden, or has none if it's in an outermost name.
+// - Any other mistake in an entry has `*` in its path for each name that comes from the file.
+// - A file that isn't UTF-8 has no place at all.
+//
+// The first two get their names from the file itself. The error's `path` won't do, since that cuts
+// a name at 100 bytes and keeps its escapes, and its dots can't be told from those in a name.
 
-import json
+import json { Json }
 import scan
 
-// The error for a file that isn't UTF-8 has no place, so this adds the first bad byte's, counted as
-// for a syntax error. Any other error stays as it is.
-pub fn with_bad_byte(error: json.Error, source: [u8]) -> json.Error {
-  if error.cause != :not_json { return error }
-  offset = source.find_invalid_utf8() else return error
+// A mistake whose place, such as "parts.BLT-8.cost, line 5", has names that come from the file.
+pub data NamedMistake { place: Text, error: json.Error }
 
+pub fn decode<T: Json + Owned>(source: [u8]) -> T fails NamedMistake | json.Error {
+  json.decode_strict<T>(source) catch error {
+    if half_pair_offset(error, source) is some(offset) {
+      fail NamedMistake { place: steps_to(source, offset).join("."), error }
+    }
+
+    if error.logged_path().has('*') {
+      fail NamedMistake { place: with_names(error, source), error }
+    }
+
+    if error.cause == :not_json and source.find_invalid_utf8() is some(offset) {
+      fail with_bad_byte(error, source, offset)
+    }
+
+    fail error
+  }
+}
+
+// Half of a surrogate pair is the only invalid thing that starts at a backslash.
+fn half_pair_offset(error: json.Error, source: [u8]) -> Size? {
+  offset = try error.offset
+  if error.cause == :invalid and source.get(offset) == '\\' { offset } else { none }
+}
+
+// Adds the place of the first byte that isn't UTF-8, counted as for a syntax error.
+fn with_bad_byte(error: json.Error, source: [u8], offset: Size) -> json.Error {
   valid = source[..offset].utf8() else panic("the bytes before the first bad one are valid")
   before = valid.trim_prefix("\u{feff}")
   position = scan.position(before, before.size)
@@ -23,19 +51,12 @@ pub fn with_bad_byte(error: json.Error, source: [u8]) -> json.Error {
   json.Error { ..error, reason: "{error.reason}, but has an encoding error at {place}", offset }
 }
 
-// The error's place and any line number, with the names put in. This is none if it hides no name.
-pub fn with_names(error: json.Error, source: [u8]) -> Text? {
-  // Half of a surrogate pair is the only invalid thing that starts at a backslash. Its whole path
-  // is hidden, or is empty if it's in one of the outermost names.
-  is_half_pair = error.cause == :invalid and error.offset is some(at) and source.get(at) == '\\'
-  logged = error.logged_path()
-  if not is_half_pair and not logged.has('*') { return none }
-
+// The error's path and any line number, with a name in place of each `*`.
+fn with_names(error: json.Error, source: [u8]) -> Text {
   // A syntax error has no path, so this is valid JSON as far as the value or name that's refused.
   steps = steps_to(source, error.offset else panic("a value that's refused has an offset"))
-  if is_half_pair { return steps.join(".") }
+  (path, line) = error.logged_path().cut(',')
 
-  (path, line) = logged.cut(',')
   var named = List<Text>()
   for at, step in path.split('.').list() {
     named.push(if step.has('*') { steps[at] } else { step })
