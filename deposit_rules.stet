@@ -102,6 +102,26 @@ spec fn uses_deposits(credits: [Credit], before: [Left<Deposit>], after: [Left<D
     }
 }
 
+// Before any is used, there are as many deposits left as were brought, however they were sorted.
+proof fn order_changes_no_count(
+  deposits: [Deposit],
+  sorted: [Deposit],
+  untouched: [Left<Deposit>],
+) {
+  require is_permutation(deposits, sorted), untouched.size == sorted.size
+  require every at, left in untouched {
+    left.entry == sorted[at] and left.count == sorted[at].quantity
+  }
+
+  claim every part: PartNumber {
+    every amount: Price {
+      units_in(untouched, part, amount) == units_held(sorted, part, amount)
+        and units_held(sorted, part, amount) == units_held(deposits, part, amount)
+    }
+  }
+}
+
+// Leaving out the entries that are used up changes no total, here or in the next lemma.
 proof fn no_core_is_dropped(cores: [Left<Item>]) {
   claim every number: PartNumber {
     quantity_of(rest_of(cores), number) == cores_in(cores, number)
@@ -150,6 +170,8 @@ pub spec fn can_settle(deposits: [Deposit], cores: [Item]) -> Bool {
     and cores.size + deposits.size + number_pairs(deposits, cores) + 2 <= (1 << 30)
 }
 
+// `settle` builds no Set of the deposits' own numbers, so a proof can't tell that one would fit. A
+// SpecSet has no limit on its size.
 spec fn number_pairs(deposits: [Deposit], cores: [Item]) -> Int {
   Set.of(cores.map(core => core.part)).size
     * SpecSet.of(deposits.map(deposit => deposit.part)).size()

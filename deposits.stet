@@ -49,31 +49,21 @@ pub fn settle(catalog: Catalog, deposits: [Deposit], cores: [Item]) -> Settlemen
 
   largest_first = deposits.sorted_by(deposit => -deposit.amount.units)
 
-  // A deposit is paired under its latest number, but keeps its own in the settlement. It has the
-  // same position in both lists.
+  // A deposit is paired under its latest number, but keeps its own in the settlement.
   renumbered = catalog.under_latest_numbers(largest_first.map(deposit => Item {
     part: deposit.part,
     quantity: deposit.quantity,
   }))
 
+  // The two lists line up, so a pairing has the same position in both.
   prove every at, item in renumbered { item.part == catalog.latest_number(largest_first[at].part) }
+
   fits = find_fits(catalog, cores, renumbered)
   proof renumbering_adds_no_pair(catalog, deposits, renumbered, cores)
   pairings = matching.pair_off(cores, renumbered, fits)
 
   var cores_left = leftovers.untouched(cores), deposits_left = leftovers.untouched(largest_first)
-  prove every part: PartNumber {
-    every amount: Price {
-      units_in(deposits_left, part, amount) == units_held(largest_first, part, amount)
-    }
-  }
-
-  prove every part: PartNumber {
-    every amount: Price {
-      units_held(deposits, part, amount) == units_held(largest_first, part, amount)
-    }
-  }
-
+  proof order_changes_no_count(deposits, largest_first, deposits_left)
   credits = apply(pairings, edit cores_left, edit deposits_left)
 
   // Nothing is proved about how much the flow pairs off.
@@ -81,6 +71,7 @@ pub fn settle(catalog: Catalog, deposits: [Deposit], cores: [Item]) -> Settlemen
     panic("as many cores as possible are paired")
   }
 
+  // Every fit was listed, so that check covers each core and deposit that are left.
   prove every core in cores_left {
     every deposit in deposits_left {
       if core.count > 0 and deposit.count > 0 {

@@ -17,6 +17,7 @@ spec fn units_left(lines: [Left<ReceiptLine>], part: PartNumber) -> Int {
   lines.sum(left => if left.entry.part == part { left.count } else { 0 })
 }
 
+// Leaving out the lines that are used up changes no total.
 proof fn no_line_is_dropped(lines: [Left<ReceiptLine>]) {
   claim cents_on(rest_of(lines)) == cents_left(lines)
   claim every part: PartNumber { units_on(rest_of(lines), part) == units_left(lines, part) }
