@@ -23,6 +23,7 @@ test "the README's example prices an exchange" {
 END
 
 cat > src/caller.stet <<'END'
+import json
 import parts/counter { Account, Dealer, Order, Tax, UnknownAccount, UnknownCategory }
 import parts/counter/amounts { TooLarge }
 import parts/counter/catalog { Catalog, Item, Part, Problem }
@@ -97,6 +98,7 @@ test "a caller can return a part once, and tell why it's refused again" {
   sale = dealer.quote(Order { items: [Item { part: "PUMP" }] })
   refund = dealer.quote(Order { returns: [Return { receipt: sale.receipt, items }] })
   expect refund.totals.due == -200
+  expect json.decode_strict<counter.Ticket>(formats.ticket_json(refund)) == refund
   expect dealer.quote(Order { returns: [Return { receipt: refund.returns[0].receipt, items }] })
     fails BadReturn { number: 1, part: "PUMP", reason: :not_on_receipt }
 }
